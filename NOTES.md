@@ -1,0 +1,14 @@
+# Notes
+
+## Open questions
+- SPEC.md says that converting from a list "fails" when the list is empty. Here `from_list` returns none, and raises no failure, since an empty list is often the good case, as it is for a form's errors.
+- SPEC.md says that grouping keeps the guarantee, and also that it agrees with a list's, which returns a Map. A Map may be empty, so `group_by` returns a non-empty sequence of groups, with the Map's keys, members and order.
+
+## Rules that must always hold
+1. I can never get hold of an empty sequence, whatever I call and whatever the functions that I pass do.
+2. Asking for the head, the maximum or a reduction always gives me an answer.
+3. Only an empty list is refused, and any other comes back with the same elements in the same order.
+4. Each operation gives what it would on an ordinary list, at about the same cost.
+5. Sorting loses nothing, and elements that tie stay in the order that I gave them.
+6. It doesn't matter how I bracket a concatenation, and reduce works from the left.
+7. Grouping puts each element in exactly one group, and no group is empty.
