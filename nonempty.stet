@@ -63,3 +63,58 @@ pub fn NonEmpty.tail<T: Any>(self) -> [T] {
 
   @items[1..]
 }
+
+// Returns a copy of the smallest element. As with a list, it's a NaN if any element is one. To skip
+// NaNs, write `min_by(x => x)`.
+pub fn NonEmpty.min<T: Ordered + Copy>(self) -> T {
+  claim identical(some(result), @items.min())
+
+  @items.min() else panic("a sequence has an element")
+}
+
+// Returns a copy of the largest element. NaNs are handled as in `min`.
+pub fn NonEmpty.max<T: Ordered + Copy>(self) -> T {
+  claim identical(some(result), @items.max())
+
+  @items.max() else panic("a sequence has an element")
+}
+
+// Returns the first element that has the smallest key. As with a list, keys that are NaN are
+// skipped, unless all of them are. The element isn't copied, and can be changed in place.
+pub fn NonEmpty.min_by<T: Any, K: Ordered, E>(self, key: fn(T) -> K fails E) -> edit T fails E {
+  @items.min_by(key) else panic("a sequence has an element")
+}
+
+// Returns the first element that has the largest key, and is otherwise like `min_by`.
+pub fn NonEmpty.max_by<T: Any, K: Ordered, E>(self, key: fn(T) -> K fails E) -> edit T fails E {
+  @items.max_by(key) else panic("a sequence has an element")
+}
+
+// Returns the smallest element, where `before(a, b)` says whether a is smaller than b. Of several
+// that tie, it returns the first. The element isn't copied, and can be changed in place.
+pub fn NonEmpty.min_with<T: Any, E>(self, before: fn(T, T) -> Bool fails E) -> edit T fails E {
+  @items[@find_min_with(before)]
+}
+
+// Returns the first of the largest elements, and is otherwise like `min_with`.
+pub fn NonEmpty.max_with<T: Any, E>(self, before: fn(T, T) -> Bool fails E) -> edit T fails E {
+  @items[@find_min_with((a, b) => before(b, a))]
+}
+
+fn NonEmpty.find_min_with<T: Any, E>(self, before: fn(T, T) -> Bool fails E) -> Int fails E {
+  claim if succeeds { 0 <= result < @items.size }
+  claim if succeeds and is_strict_weak_order(@items, before) {
+    every item in @items { not before(item, @items[result]) }
+  }
+
+  var smallest = 0
+  for index in 1..@items.size {
+    invariant if is_strict_weak_order(@items, before) {
+      every seen in 0..index { not before(@items[seen], @items[smallest]) }
+    }
+
+    if before(@items[index], @items[smallest]) { smallest = index }
+  }
+
+  smallest
+}

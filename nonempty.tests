@@ -30,3 +30,38 @@ test "elements are changed in place, and an earlier copy keeps its own" {
   numbers.last() *= 10
   expect numbers == NonEmpty(10, [20, 30]) and before == NonEmpty(1, [2, 3])
 }
+
+// With only three ranks, generated cards often tie, and the label tells them apart.
+type Rank = Int where 0 <= it <= 2
+data Card { rank: Rank, label: u8 }
+
+fn has_lower_rank(a: Card, b: Card) -> Bool { a.rank < b.rank }
+
+test "min and max bound every element" (numbers: NonEmpty<Int>) {
+  expect numbers.items.has(numbers.min()) and numbers.items.has(numbers.max())
+  expect numbers.items.all(number => numbers.min() <= number <= numbers.max())
+}
+
+test "of the elements that tie for an extreme, the first is returned" (cards: NonEmpty<Card>) {
+  lowest = cards.items.first_where(card => cards.items.all(other => card.rank <= other.rank))
+  highest = cards.items.first_where(card => cards.items.all(other => card.rank >= other.rank))
+  expect lowest == cards.min_by(card => card.rank) and lowest == cards.min_with(has_lower_rank)
+  expect highest == cards.max_by(card => card.rank) and highest == cards.max_with(has_lower_rank)
+}
+
+test "a NaN is the answer of min and max, and is skipped as a key" {
+  nan = 0.0 / 0.0
+  readings = NonEmpty(nan, [2.0, nan, 1.0])
+  expect readings.min().is_nan() and readings.max().is_nan()
+  expect readings.min_by(x => x) == 1.0 and readings.max_by(x => x) == 2.0
+
+  only_nans = NonEmpty(nan, [nan])
+  expect only_nans.min_by(x => x).is_nan() and only_nans.max_by(x => x).is_nan()
+}
+
+test "an extreme is changed in place" {
+  var numbers = NonEmpty(5, [9, 1])
+  numbers.max_by(number => number) = 0
+  numbers.max_with((a, b) => a < b) += 1
+  expect numbers.items == [6, 0, 1]
+}

@@ -17,3 +17,35 @@ pub proof fn elements_are_read_as_in_a_list(sequence: NonEmpty<Int>, index: Int)
   claim sequence.items.last() == sequence.last()
   claim sequence.items.get(index) == sequence.get(index)
 }
+
+pub proof fn min_and_max_bound_every_element(numbers: NonEmpty<Int>) {
+  claim numbers.items.has(numbers.min()) and numbers.items.has(numbers.max())
+  claim every number in numbers.items { numbers.min() <= number <= numbers.max() }
+}
+
+// These two are ordinary functions, since a lemma isn't told that a search by key returns.
+pub fn smallest_by_key(numbers: NonEmpty<Int>, key: fn(Int) -> Int) -> Int {
+  claim numbers.items.min_by(key) == result
+  claim numbers.items.has(result) and every number in numbers.items { key(result) <= key(number) }
+
+  numbers.min_by(key)
+}
+
+pub fn largest_by_key(numbers: NonEmpty<Int>, key: fn(Int) -> Int) -> Int {
+  claim numbers.items.max_by(key) == result
+  claim numbers.items.has(result) and every number in numbers.items { key(result) >= key(number) }
+
+  numbers.max_by(key)
+}
+
+pub proof fn nothing_lies_beyond_an_extreme(numbers: NonEmpty<Int>, before: fn(Int, Int) -> Bool) {
+  require is_strict_weak_order(numbers.items, before)
+
+  spec smallest = numbers.min_with(before)
+  spec largest = numbers.max_with(before)
+
+  claim numbers.items.has(smallest) and numbers.items.has(largest)
+  claim every number in numbers.items {
+    not before(number, smallest) and not before(largest, number)
+  }
+}
