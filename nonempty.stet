@@ -118,3 +118,47 @@ fn NonEmpty.find_min_with<T: Any, E>(self, before: fn(T, T) -> Bool fails E) -> 
 
   smallest
 }
+
+// Combines the elements from the left, so `[a, b, c]` gives `combine(combine(a, b), c)`, and a lone
+// element is returned as it is. Only the head is copied.
+pub fn NonEmpty.reduce<T: Copy, E>(self, combine: fn(take T, T) -> T fails E) -> T fails E {
+  claim if succeeds { identical(result, combined_from_left(@items, combine)) }
+
+  var total = @items[0]
+  for index in 1..@items.size {
+    invariant identical(total, combined_from_left(@items[..index], combine))
+
+    total = combine(total, @items[index])
+  }
+
+  total
+}
+
+// Like `reduce`, but hands each element over to `combine`, so it suits those that can't be copied.
+pub fn NonEmpty.into_reduced<T, E>(take self, combine: fn(take T, take T) -> T fails E) -> T
+    fails E {
+  claim if succeeds { identical(result, combined_from_left(old @items, combine)) }
+
+  var rest = @into_list()
+  var total = rest.remove(0)
+  for done, item in take rest {
+    invariant identical(total, combined_from_left((old @items)[..=done], combine))
+
+    total = combine(total, item)
+  }
+
+  total
+}
+
+// What it means to reduce from the left: the last element is combined with all that precedes it.
+pub spec fn combined_from_left<T: Exact, E>(items: [T], combine: fn(T, T) -> T fails E) -> T
+    fails E {
+  require items.size > 0
+
+  last = items.size - 1
+  if last == 0 {
+    items[0]
+  } else {
+    combine(combined_from_left(items[..last], combine), items[last])
+  }
+}

@@ -65,3 +65,32 @@ test "an extreme is changed in place" {
   numbers.max_with((a, b) => a < b) += 1
   expect numbers.items == [6, 0, 1]
 }
+
+test "reduce works from the left" {
+  letters = NonEmpty<Text>.new("a", ["b", "c", "d"])
+  expect letters.reduce((left, right) => "({left} {right})") == "(((a b) c) d)"
+  expect letters.into_reduced((left, right) => "({left} {right})") == "(((a b) c) d)"
+  expect NonEmpty(10, [3, 2]).reduce((left, right) => left - right) == 5
+}
+
+test "a lone element is reduced without a call" {
+  expect NonEmpty(7).reduce((_, _) => panic("nothing to combine")) == 7
+  expect NonEmpty(7).into_reduced((_, _) => panic("nothing to combine")) == 7
+}
+
+test "reduce sees each element once, in order" (lists: NonEmpty<List<u8>>) {
+  expect lists.reduce((left, right) => left + right) == lists.items.flatten()
+  expect lists.into_reduced((left, right) => left + right) == lists.items.flatten()
+}
+
+data Negative { number: Int }
+
+fn positive(number: Int) -> Int {
+  if number < 0 { fail Negative { number } } else { number }
+}
+
+test "reduce stops at the first failure" {
+  numbers = NonEmpty(1, [2, -3, -4])
+  expect numbers.reduce((sum, number) => sum + positive(number)) fails Negative { number: -3 }
+  expect numbers.into_reduced((sum, number) => sum + positive(number)) fails Negative { number: -3 }
+}
