@@ -150,6 +150,20 @@ pub fn NonEmpty.into_reduced<T, E>(take self, combine: fn(take T, take T) -> T f
   total
 }
 
+// Calls `f` on each element in order, and returns the results. It stops at the first failure.
+pub fn NonEmpty.map<T: Any, U, E>(self, f: fn(T) -> U fails E) -> NonEmpty<U> fails E {
+  claim if succeeds { identical(result.items, @items.map(f)) }
+
+  NonEmpty { items: @items.map(f) }
+}
+
+// Returns copies of the elements that pass a test. There may be none, so it's an ordinary list.
+pub fn NonEmpty.filter<T: Copy, E>(self, keep: fn(T) -> Bool fails E) -> List<T> fails E {
+  claim if succeeds { identical(result, @items.filter(keep)) }
+
+  @items.filter(keep)
+}
+
 // What it means to reduce from the left: the last element is combined with all that precedes it.
 pub spec fn combined_from_left<T: Exact, E>(items: [T], combine: fn(T, T) -> T fails E) -> T
     fails E {

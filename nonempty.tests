@@ -94,3 +94,23 @@ test "reduce stops at the first failure" {
   expect numbers.reduce((sum, number) => sum + positive(number)) fails Negative { number: -3 }
   expect numbers.into_reduced((sum, number) => sum + positive(number)) fails Negative { number: -3 }
 }
+
+test "map calls its function once for each element, in order" (numbers: NonEmpty<Int>) {
+  var seen = List<Int>()
+  labels = numbers.map(number => {
+    seen.push(number)
+    "#{number}"
+  })
+
+  expect labels.items == numbers.items.map(number => "#{number}") and seen == numbers.items
+}
+
+test "map stops at the first failure" {
+  expect NonEmpty(1, [-2, -3]).map(positive) fails Negative { number: -2 }
+}
+
+test "filter returns an ordinary list, which may be empty" {
+  numbers = NonEmpty(1, [2, 3])
+  expect numbers.filter(number => number != 2) == [1, 3]
+  expect numbers.filter(number => number > 3).is_empty()
+}
