@@ -164,6 +164,39 @@ pub fn NonEmpty.filter<T: Copy, E>(self, keep: fn(T) -> Bool fails E) -> List<T>
   @items.filter(keep)
 }
 
+// Adds an element at the end, in amortized constant time.
+pub fn NonEmpty.push<T: Any>(edit self, take item: T) {
+  claim identical(@items, old @items + [old item])
+
+  @items.push(item)
+}
+
+// Adds the elements of an ordinary list, which may be empty, at the end.
+pub fn NonEmpty.append<T: Any>(edit self, take more: List<T>) {
+  claim identical(@items, old @items + old more)
+
+  @items.append(more)
+}
+
+// Returns this sequence followed by another. Neither is copied unless the caller uses it again.
+pub fn NonEmpty.concat<T: Any>(take self, take other: NonEmpty<T>) -> NonEmpty<T> {
+  claim identical(result.items, old @items + old other.items)
+
+  @append(other.into_list())
+  self
+}
+
+// Calls `f` on each element in order, and concatenates the results. `flat_map(inner => inner)`
+// flattens a sequence of sequences. If `f` may find nothing, use `items.flat_map`.
+pub fn NonEmpty.flat_map<T: Any, U, E>(self, f: fn(T) -> NonEmpty<U> fails E) -> NonEmpty<U>
+    fails E {
+  claim if succeeds {
+    identical(result.items, @items.flat_map(item => f(item).items))
+  }
+
+  NonEmpty { items: @items.flat_map(item => f(item).into_list()) }
+}
+
 // What it means to reduce from the left: the last element is combined with all that precedes it.
 pub spec fn combined_from_left<T: Exact, E>(items: [T], combine: fn(T, T) -> T fails E) -> T
     fails E {

@@ -114,3 +114,26 @@ test "filter returns an ordinary list, which may be empty" {
   expect numbers.filter(number => number != 2) == [1, 3]
   expect numbers.filter(number => number > 3).is_empty()
 }
+
+test "push and append add at the end" {
+  var numbers = NonEmpty(1)
+  numbers.push(2)
+  numbers.append([])
+  numbers.append([3, 4])
+  expect numbers.items == [1, 2, 3, 4]
+}
+
+test "concat is associative" (a: NonEmpty<Text>, b: NonEmpty<Text>, c: NonEmpty<Text>) {
+  expect a.concat(b).concat(c) == a.concat(b.concat(c))
+  expect a.concat(b).concat(c).items == a.items + b.items + c.items
+}
+
+test "a sequence is concatenated with itself" {
+  numbers = NonEmpty(1, [2])
+  expect numbers.concat(numbers).items == [1, 2, 1, 2] and numbers.items == [1, 2]
+}
+
+test "flat_map concatenates its results in order" {
+  expect NonEmpty(1, [2]).flat_map(number => NonEmpty(number, [-number])).items == [1, -1, 2, -2]
+  expect NonEmpty(NonEmpty(1), [NonEmpty(2, [3])]).flat_map(inner => inner).items == [1, 2, 3]
+}

@@ -49,3 +49,7 @@ pub proof fn nothing_lies_beyond_an_extreme(numbers: NonEmpty<Int>, before: fn(I
     not before(number, smallest) and not before(largest, number)
   }
 }
+
+pub proof fn concat_is_associative(a: NonEmpty<Int>, b: NonEmpty<Int>, c: NonEmpty<Int>) {
+  claim a.concat(b).concat(c) == a.concat(b.concat(c))
+}
