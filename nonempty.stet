@@ -197,6 +197,46 @@ pub fn NonEmpty.flat_map<T: Any, U, E>(self, f: fn(T) -> NonEmpty<U> fails E) ->
   NonEmpty { items: @items.flat_map(item => f(item).into_list()) }
 }
 
+// Returns the elements from last to first. Like the sorts below, it works in place unless the
+// caller uses the original again.
+pub fn NonEmpty.reversed<T: Any>(take self) -> NonEmpty<T> {
+  claim identical(result.items, (old @items).reversed())
+
+  @items.reverse()
+  self
+}
+
+// Returns the elements in ascending order. The sort is stable, and a NaN goes last.
+pub fn NonEmpty.sorted<T: Ordered>(take self) -> NonEmpty<T> {
+  claim is_permutation(result.items, old @items)
+  claim result.items.sorted((a, b) => a < b)
+
+  @items.sort()
+  self
+}
+
+// Returns the elements in ascending order of a key. The sort is stable, and a NaN key goes last.
+pub fn NonEmpty.sorted_by<T, K: Ordered, E>(take self, key: fn(T) -> K fails E) -> NonEmpty<T>
+    fails E {
+  claim if succeeds { is_permutation(result.items, old @items) }
+
+  @items.sort_by(key)
+  self
+}
+
+// Returns the elements in order, where `before(a, b)` says whether a belongs before b. The sort is
+// stable if that's false for a tie, so compare with `<` or `>`, and not with `<=` or `>=`.
+pub fn NonEmpty.sorted_with<T, E>(take self, before: fn(T, T) -> Bool fails E) -> NonEmpty<T>
+    fails E {
+  claim if succeeds { is_permutation(result.items, old @items) }
+  claim if succeeds and is_strict_weak_order(old @items, before) {
+    result.items.sorted(before) and keeps_ties(result.items, old @items, before)
+  }
+
+  @items.sort_with(before)
+  self
+}
+
 // What it means to reduce from the left: the last element is combined with all that precedes it.
 pub spec fn combined_from_left<T: Exact, E>(items: [T], combine: fn(T, T) -> T fails E) -> T
     fails E {

@@ -137,3 +137,52 @@ test "flat_map concatenates its results in order" {
   expect NonEmpty(1, [2]).flat_map(number => NonEmpty(number, [-number])).items == [1, -1, 2, -2]
   expect NonEmpty(NonEmpty(1), [NonEmpty(2, [3])]).flat_map(inner => inner).items == [1, 2, 3]
 }
+
+test "reversed goes from last to first" {
+  expect NonEmpty(1, [2, 3]).reversed().items == [3, 2, 1] and NonEmpty(1).reversed().items == [1]
+}
+
+test "sorted agrees with a list" (words: NonEmpty<Text>) {
+  expect words.sorted().items == words.items.sorted()
+}
+
+// A stable sort that makes no comparisons: it collects the cards of each rank in turn.
+fn collected_by_rank(cards: [Card]) -> List<Card> {
+  [0, 1, 2].flat_map(rank => cards.filter(card => card.rank == rank))
+}
+
+test "sorting keeps ties in their order" (cards: NonEmpty<Card>) {
+  expect cards.sorted_by(card => card.rank).items == collected_by_rank(cards.items)
+  expect cards.sorted_with(has_lower_rank).items == collected_by_rank(cards.items)
+}
+
+// Short lists are sorted another way, and generated ones are mostly short.
+test "a long sort keeps ties in their order" {
+  list = List.filled_by(250, i => Card { rank: i * i / 7 % 3, label: u8(250 - i) })
+  cards = try NonEmpty.from_list(list)
+  expect cards.sorted_by(card => card.rank).items == collected_by_rank(list)
+  expect cards.sorted_with(has_lower_rank).items == collected_by_rank(list)
+}
+
+test "a senseless comparison loses nothing" (numbers: NonEmpty<u8>, answers: NonEmpty<Bool>) {
+  var calls = 0
+  shuffled = numbers.sorted_with((_, _) => {
+    calls += 1
+    answers.items[calls % answers.size()]
+  })
+
+  expect shuffled.sorted() == numbers.sorted()
+}
+
+test "a sort that fails leaves the original whole" {
+  var numbers = NonEmpty(3, [-2, 1])
+  numbers = numbers.sorted_by(positive) catch _ { numbers }
+  expect numbers.sorted_with((a, b) => positive(a) < positive(b)) fails Negative { number: -2 }
+  expect numbers.items == [3, -2, 1]
+}
+
+test "sorted puts a NaN last, and keeps the two zeros in their order" {
+  readings = NonEmpty(0.0 / 0.0, [0.0, -0.0, -1.0]).sorted()
+  expect readings.last().is_nan()
+  expect readings.items[..3].map(x => x.bits()) == [-1.0, 0.0, -0.0].map(x => x.bits())
+}

@@ -53,3 +53,12 @@ pub proof fn nothing_lies_beyond_an_extreme(numbers: NonEmpty<Int>, before: fn(I
 pub proof fn concat_is_associative(a: NonEmpty<Int>, b: NonEmpty<Int>, c: NonEmpty<Int>) {
   claim a.concat(b).concat(c) == a.concat(b.concat(c))
 }
+
+// This isn't a claim of `sorted_by` itself, since a NaN key ties with every other and yet goes
+// last.
+pub fn sorting_by_key_is_stable(numbers: NonEmpty<Int>, key: fn(Int) -> Int) -> NonEmpty<Int> {
+  claim result.items.sorted((a, b) => key(a) < key(b))
+  claim keeps_ties(result.items, numbers.items, (a, b) => key(a) < key(b))
+
+  numbers.sorted_by(key)
+}
