@@ -237,6 +237,70 @@ pub fn NonEmpty.sorted_with<T, E>(take self, before: fn(T, T) -> Bool fails E) -
   self
 }
 
+// The elements that share a key.
+pub data Group<K, T> { key: K, members: NonEmpty<T> }
+
+// Gathers copies of the elements into one group for each key. The groups are in the order in which
+// their keys first appear, and each keeps its members in their order.
+pub fn NonEmpty.group_by<T: Copy, K: Key + Copy, E>(
+  self,
+  key: fn(T) -> K fails E,
+) -> NonEmpty<Group<K, T>> fails E {
+  claim if succeeds {
+    every item in @items {
+      any group in result.items { group.key == key(item) }
+    }
+  }
+
+  claim if succeeds { result.items.all_distinct(group => group.key) }
+  claim if succeeds {
+    every group in result.items {
+      identical(group.members.items, @items.filter(item => key(item) == group.key))
+    }
+  }
+
+  // A list's `group_by` isn't used, since its groups are only known to be non-empty if the key has
+  // no effects. Here each group, and the sequence of them, starts out with an element.
+  var groups = NonEmpty(Group { key: key(@head()), members: NonEmpty<T>.new(@head()) })
+  var positions = Map<K, Int>()
+  positions[groups.head().key] = 0
+  for index in 1..@items.size {
+    invariant positions.size == groups.items.size
+    invariant every at, group in groups.items { positions.get(group.key) == at }
+    invariant every known, at in positions {
+      0 <= at < groups.items.size and groups.items[at].key == known
+    }
+
+    invariant every item in @items[..index] { positions.has(key(item)) }
+    invariant every group in groups.items {
+      identical(group.members.items, @items[..index].filter(item => key(item) == group.key))
+    }
+
+    next = @items[index]
+    next_key = key(next)
+    position = positions.get_or_insert(next_key, groups.size())
+    if edit groups.get(position) is some(group) {
+      group.members.push(next)
+    } else {
+      groups.push(Group { key: next_key, members: NonEmpty<T>.new(next) })
+    }
+  }
+
+  groups
+}
+
+// Splits copies of the elements into runs of neighbors that have equal keys.
+pub fn NonEmpty.chunks_by<T: Copy, K: Equal, E>(
+  self,
+  key: fn(T) -> K fails E,
+) -> NonEmpty<NonEmpty<T>> fails E {
+  claim if succeeds {
+    identical(result.items.map(run => run.items), @items.chunks_by(key))
+  }
+
+  NonEmpty { items: @items.chunks_by(key).map(run => NonEmpty { items: run.list() }) }
+}
+
 // What it means to reduce from the left: the last element is combined with all that precedes it.
 pub spec fn combined_from_left<T: Exact, E>(items: [T], combine: fn(T, T) -> T fails E) -> T
     fails E {

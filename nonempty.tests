@@ -186,3 +186,62 @@ test "sorted puts a NaN last, and keeps the two zeros in their order" {
   expect readings.last().is_nan()
   expect readings.items[..3].map(x => x.bits()) == [-1.0, 0.0, -0.0].map(x => x.bits())
 }
+
+test "groups are in the order in which their keys first appear" {
+  groups = NonEmpty("pear", ["fig", "plum", "apple", "yam"]).group_by(word => word.size)
+  expect groups.map(group => group.key).items == [4, 3, 5]
+  expect groups.map(group => group.members.items.join(" ")).items
+    == ["pear plum", "fig yam", "apple"]
+}
+
+test "each card is in the one group for its rank" (cards: NonEmpty<Card>) {
+  var ranks = List<Int>()
+  for card in cards.items { ranks.push_unique(card.rank) }
+
+  groups = cards.group_by(card => Int(card.rank))
+  expect groups.map(group => group.key).items == ranks
+  for group in groups.items {
+    expect group.members.items == cards.items.filter(card => card.rank == group.key)
+  }
+}
+
+test "group_by has the entries of a list's, in their order" (words: NonEmpty<Text>) {
+  groups = words.group_by(word => word.first_bytes(1))
+  entries = words.items.group_by(word => word.first_bytes(1)).into_list()
+  expect groups.map(group => (group.key, group.members.items)).items == entries
+}
+
+test "runs are as long as they can be, and join up to the whole" (cards: NonEmpty<Card>) {
+  runs = cards.chunks_by(card => card.rank)
+  expect runs.flat_map(run => run) == cards
+  for index, run in runs.items {
+    expect run.items.all(card => card.rank == run.head().rank)
+    if runs.get(index + 1) is some(next) { expect next.head().rank != run.head().rank }
+  }
+}
+
+test "a key that isn't equal to itself makes runs of one" {
+  nan = 0.0 / 0.0
+  expect NonEmpty(nan, [nan, 1.0, 1.0]).chunks_by(x => x).map(run => run.size()).items == [1, 1, 2]
+}
+
+test "a key that changes its mind loses nothing" (numbers: NonEmpty<u8>, keys: NonEmpty<Rank>) {
+  var calls = 0
+  groups = numbers.group_by(_ => {
+    calls += 1
+    keys.items[calls % keys.size()]
+  })
+
+  runs = numbers.chunks_by(_ => {
+    calls += 1
+    keys.items[calls % keys.size()]
+  })
+
+  expect groups.flat_map(group => group.members).sorted() == numbers.sorted()
+  expect runs.flat_map(run => run) == numbers
+}
+
+test "grouping stops at the first failure" {
+  expect NonEmpty(1, [-2, -3]).group_by(positive) fails Negative { number: -2 }
+  expect NonEmpty(1, [-2, -3]).chunks_by(positive) fails Negative { number: -2 }
+}
