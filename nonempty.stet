@@ -10,7 +10,21 @@ must not panic
 // could empty it, such as `items.pop()`, doesn't compile.
 pub type NonEmpty<T: Any> { pub readonly items: List<T> } where items.size > 0
 
-NonEmpty is Equal
+// Sequences are compared, ordered and printed as their lists are, if their elements can be.
+NonEmpty is Ordered
+
+NonEmpty<T: Shown> is Shown {
+  fn text(self) -> Text { "{@items}" }
+}
+
+// Every format, such as JSON, writes a sequence as a plain list, and refuses to read an empty one.
+pub NonEmpty<T: Copy + Owned> is StandIn {
+  is_lossless = true
+  rejection = "must have at least one element"
+
+  fn stand_in(self) -> List<T> { copy @items }
+  fn from_stand_in(take items: List<T>) -> NonEmpty<T>? { NonEmpty.from_list(items) }
+}
 
 // Makes a sequence from its first element and any others, as in `NonEmpty(1)` or
 // `NonEmpty(1, [2, 3])`.
