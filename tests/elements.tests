@@ -1,0 +1,54 @@
+// The package is for any element type, so these try the awkward ones, as a user would.
+import nonempty { NonEmpty }
+
+test "elements may be borrowed" {
+  line: Text = "to be or not"
+  words = try NonEmpty.from_list(line.words().list())
+  expect words.max() == "to" and words.max_by(word => word.size) == "not"
+  expect words.sorted().items == ["be", "not", "or", "to"]
+  expect words.group_by(word => word.size).head().members.items == ["to", "be", "or"]
+  expect words.reduce((left, right) => min(left, right)) == "be"
+}
+
+test "an element that is none still counts as one" {
+  gaps = NonEmpty<Int?>.new(none, [2])
+  expect gaps.size() == 2 and gaps.head() is none
+  expect gaps.min_by(gap => gap else 0) is none and gaps.max_by(gap => gap else 0) == 2
+  expect gaps.reduce((left, right) => left else right) == 2
+}
+
+test "elements that have no order can still be compared for equality" {
+  expect NonEmpty(Set.of([1, 2])) == NonEmpty(Set.of([2, 1]))
+}
+
+unique type Voucher { cents: Int }
+
+fn vouchers(amounts: NonEmpty<Int>) -> NonEmpty<Voucher> { amounts.map(cents => Voucher { cents }) }
+
+test "elements needn't be copyable" {
+  wallet = vouchers(NonEmpty(300, [100])).concat(vouchers(NonEmpty(200)))
+  expect wallet.max_by(voucher => voucher.cents).cents == 300
+
+  ordered = wallet.sorted_by(voucher => voucher.cents).reversed()
+  expect ordered.map(voucher => voucher.cents).items == [300, 200, 100]
+  expect ordered.into_reduced((a, b) => Voucher { cents: a.cents + b.cents }).cents == 600
+}
+
+unique type Hold { seat: Int } must finish
+
+fn release(take hold: Hold) -> Int {
+  Hold { seat } = take hold
+  seat
+}
+
+test "elements may be ones that must be finished" {
+  var holds = NonEmpty(Hold { seat: 1 })
+  holds.push(Hold { seat: 2 })
+
+  var released = List<Int>()
+  for hold in take holds.concat(NonEmpty(Hold { seat: 3 })).reversed().into_list() {
+    released.push(release(hold))
+  }
+
+  expect released == [3, 2, 1]
+}
