@@ -223,7 +223,9 @@ pub fn NonEmpty.reversed<T: Any>(take self) -> NonEmpty<T> {
 // Returns the elements in ascending order. The sort is stable, and a NaN goes last.
 pub fn NonEmpty.sorted<T: Ordered>(take self) -> NonEmpty<T> {
   claim is_permutation(result.items, old @items)
-  claim result.items.sorted((a, b) => a < b)
+
+  // Only a NaN, or a value that holds one, isn't equal to itself.
+  claim if every item in old @items { item == item } { result.items.sorted((a, b) => a < b) }
 
   @items.sort()
   self
@@ -233,6 +235,9 @@ pub fn NonEmpty.sorted<T: Ordered>(take self) -> NonEmpty<T> {
 pub fn NonEmpty.sorted_by<T, K: Ordered, E>(take self, key: fn(T) -> K fails E) -> NonEmpty<T>
     fails E {
   claim if succeeds { is_permutation(result.items, old @items) }
+  claim if succeeds and every item in old @items { key(item) == key(item) } {
+    result.items.sorted((a, b) => key(a) < key(b))
+  }
 
   @items.sort_by(key)
   self

@@ -187,6 +187,12 @@ test "sorted puts a NaN last, and keeps the two zeros in their order" {
   expect readings.items[..3].map(x => x.bits()) == [-1.0, 0.0, -0.0].map(x => x.bits())
 }
 
+test "an element that holds a NaN goes last, even if it's smaller by its other parts" {
+  pairs = NonEmpty((0, 0.0 / 0.0), [(1, 0.0)])
+  expect pairs.head() < pairs.last()
+  expect pairs.sorted().map(pair => pair.0).items == [1, 0]
+}
+
 test "groups are in the order in which their keys first appear" {
   groups = NonEmpty("pear", ["fig", "plum", "apple", "yam"]).group_by(word => word.size)
   expect groups.map(group => group.key).items == [4, 3, 5]
