@@ -55,7 +55,7 @@ pub fn NonEmpty.into_list<T: Any>(take self) -> List<T> {
   take @items
 }
 
-pub fn NonEmpty.size<T: Any>(self) -> Size {
+pub fn NonEmpty.size<T: Any>(self) -> Int {
   claim result == @items.size and result >= 1
 
   @items.size
