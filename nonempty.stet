@@ -134,7 +134,8 @@ fn NonEmpty.find_min_with<T: Any, E>(self, before: fn(T, T) -> Bool fails E) -> 
 }
 
 // Combines the elements from the left, so `[a, b, c]` gives `combine(combine(a, b), c)`, and a lone
-// element is returned as it is. Only the head is copied.
+// element is returned as it is. Only the head is copied, and `combine` owns the result so far. To
+// build a long text, append to that with `(take a, b) => { a += b; a }`, since `a + b` copies it.
 pub fn NonEmpty.reduce<T: Copy, E>(self, combine: fn(take T, T) -> T fails E) -> T fails E {
   claim if succeeds { identical(result, combined_from_left(@items, combine)) }
 
