@@ -1,2 +1,69 @@
 # nonempty
-Sequences that always hold at least one element, so that the head, the maximum and a reduction always have an answer.
+Sequences that always hold at least one element, so that the head, the maximum and a reduction always have an answer. Use one for the errors behind a rejection, or for a series that must have a range. The elements can be of any type.
+
+Add it to a Stet program with `stet add PATH/TO/nonempty acme/nonempty`, using any scope in place of `acme`. It needs no grants.
+
+```stet
+import acme/nonempty { NonEmpty }
+
+fn main() {
+  scores = NonEmpty(3, [1, 2])  // A head, and any others.
+  Console.print("{scores.head()} {scores.max()} {scores.reduce((a, b) => a + b)}")  // 3 3 6
+  Console.print("{scores.map(n => n * 10).concat(NonEmpty(5)).sorted()}")  // [5, 10, 20, 30]
+
+  // A filter may leave nothing, so it returns a List. Converting is the one place to handle that.
+  if NonEmpty.from_list(scores.filter(n => n > 1)) is some(high) {
+    Console.print("{high.min()}")  // 2
+  }
+
+  for group in scores.group_by(n => n % 2).items {
+    Console.print("{group.key}: {group.members}")  // 1: [3, 1], and then 0: [2]
+  }
+}
+```
+
+demo/main.stet is a longer example, which validates a form and scales a chart.
+
+## The calls
+| To | Call | It returns |
+|-|-|-|
+| Make one | `NonEmpty(head)`, `NonEmpty(head, tail)` | a NonEmpty |
+| Convert a list | `NonEmpty.from_list(list)` | a NonEmpty, or none if the list is empty |
+| Convert back | `into_list()` | a List |
+| Read it | `head()`, `last()` | an element |
+| | `size()`, `get(index)`, `tail()` | an Int, an optional element, a slice |
+| Find an extreme | `min()`, `min_by(key)`, `min_with(before)`, and the same for `max` | an element, which is the first of any that tie by key or comparison |
+| Reduce from the left | `reduce(combine)`, or `into_reduced(combine)` if elements can't be copied | an element |
+| Transform | `map(f)`, `flat_map(f)`, `reversed()` | a NonEmpty |
+| Sort, stably | `sorted()`, `sorted_by(key)`, `sorted_with(before)` | a NonEmpty |
+| Concatenate | `concat(other)` | a NonEmpty |
+| Grow in place | `push(item)`, `append(list)` | nothing |
+| Group | `group_by(key)` | a NonEmpty of `Group { key, members }`, whose members are a NonEmpty |
+| Split into runs | `chunks_by(key)` | a NonEmpty of NonEmptys |
+| Filter | `filter(keep)` | a List |
+
+- **For anything else, use `items`,** which is the list itself, read-only: `for x in xs.items`, `xs.items[2]`, `xs.items.sum()`. A call that could empty it, such as `xs.items.pop()`, doesn't compile.
+- **Elements can be changed in place,** as in `xs.head() = 5` or `xs.max_by(key).count += 1`.
+- **A comparison `before(a, b)` has to be false for a tie,** so write it with `<` or `>`.
+- **A function that you pass may fail.** The call then stops, and passes the failure on.
+- **A sequence compares, prints and is saved as its list is.** JSON and the other formats refuse to read an empty one.
+- **NaNs are treated as in a list.** `min` and `max` return a NaN if there is one, and a sort puts them last. To get the range of a series with gaps, use `min_by(x => x)` and `max_by(x => x)`, which skip them.
+- **Costs are a list's,** since a sequence is one. Conversions take constant time. They, `concat`, `reversed`, the sorts and `into_reduced` reuse their input, and copy it first only if you use it again.
+
+## What's proved
+- No call makes an empty sequence or an empty group, and none panics, unless a function that you passed does or memory runs out.
+- `from_list` refuses only the empty list, and converting back gives the same elements in the same order.
+- `head`, `last`, `get`, `tail`, `size`, `min`, `max`, `min_by`, `max_by`, `map`, `flat_map`, `filter`, `reversed`, `push`, `append`, `concat` and `chunks_by` give what a list would. Concatenation is associative.
+- Given a valid comparison, `min_with` and `max_with` return an element that no other lies beyond.
+- `reduce` and `into_reduced` combine the elements from the left.
+- A sort keeps every element, and puts them in order. `sorted_by` and `sorted_with` keep ties as they were. Order and ties need a valid comparison, and no NaNs.
+- `group_by` has one group for each key that occurs, which holds just the elements with that key, in their order.
+
+The proofs are checked for Int elements and keys. Those about results are for any function that you pass, provided that it has no effects and doesn't fail.
+
+## What's only tested
+- Other element types: text, records, floats with NaNs, optionals, borrows, and values that can't be copied or must be finished.
+- The order of the groups, which of several ties `min_with` and `max_with` return, and that `sorted` is stable.
+- What's returned when a function that you pass fails or has effects.
+- Comparing, printing, formats and changing an element in place.
+- Cost: test/large.stet times the main operations against a list's, on a million elements.
