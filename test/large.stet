@@ -67,7 +67,7 @@ fn compare_reducing(numbers: NonEmpty<Int>, list: List<Int>) {
   compare("min", () => some(numbers.min()), () => list.min())
   compare("max_by", () => numbers.max_by(n => n % 999), () => list.max_by(n => n % 999) else -1)
   compare("max_with", () => some(numbers.max_with((a, b) => a < b)), () => list.max())
-  compare("reduce", () => numbers.reduce((a, b) => a + b), () => list.sum())
+  compare("reduce", () => some(numbers.reduce((a, b) => max(a, b))), () => list.max())
 
   // These would be quadratic if the text so far were copied at each step.
   words = numbers.map(n => "{n}")
@@ -76,12 +76,12 @@ fn compare_reducing(numbers: NonEmpty<Int>, list: List<Int>) {
 }
 
 fn compare_transforming(numbers: NonEmpty<Int>, list: List<Int>) {
-  compare("map", () => numbers.map(n => n + 1).into_list(), () => list.map(n => n + 1))
+  compare("map", () => numbers.map(n => n / 2).into_list(), () => list.map(n => n / 2))
   compare("filter", () => numbers.filter(n => n % 2 == 0), () => list.filter(n => n % 2 == 0))
   compare(
     "flat_map",
-    () => numbers.flat_map(n => NonEmpty(n, [-n])).into_list(),
-    () => list.flat_map(n => [n, -n]),
+    () => numbers.flat_map(n => NonEmpty(n, [n / 2])).into_list(),
+    () => list.flat_map(n => [n, n / 2]),
   )
 
   compare("reversed", () => numbers.reversed().into_list(), () => list.reversed())
