@@ -12,3 +12,8 @@
 5. Sorting loses nothing, and elements that tie stay in the order that I gave them.
 6. It doesn't matter how I bracket a concatenation, and reduce works from the left.
 7. Grouping puts each element in exactly one group, and no group is empty.
+
+## Other rules
+- `group_by` lists the groups in the order in which their keys first appear, and each keeps its members in their order.
+- `reduce` returns a lone element without calling its function.
+- A comparison that isn't a valid order gives an unspecified order, but a sort still keeps every element.
