@@ -140,11 +140,7 @@ pub fn NonEmpty.reduce<T: Copy, E>(self, combine: fn(take T, T) -> T fails E) ->
   claim if succeeds { identical(result, combined_from_left(@items, combine)) }
 
   var total = @items[0]
-  for index in 1..@items.size {
-    invariant identical(total, combined_from_left(@items[..index], combine))
-
-    total = combine(total, @items[index])
-  }
+  for index in 1..@items.size { total = combine(total, @items[index]) }
 
   total
 }
