@@ -3,6 +3,7 @@
 ## Open questions
 - SPEC.md says that converting from a list "fails" when the list is empty. Here `from_list` returns none, and raises no failure, since an empty list is often the good case, as it is for a form's errors.
 - SPEC.md says that grouping keeps the guarantee, and also that it agrees with a list's, which returns a Map. A Map may be empty, so `group_by` returns a non-empty sequence of groups, with the Map's keys, members and order.
+- A list prints one way in a log and another in an ordinary string, and Stet gives a package's type one text for both. A sequence has the log's, since the errors behind a rejection end up there, and the two agree for numbers and for short, plain text. The cost is that `"{xs}"` escapes and shortens elements as a log does (README.md). Should it have the string's instead? A log would then show every sequence as one quoted string, cut off at 1,000 bytes.
 
 ## Rules that must always hold
 1. I can never get hold of an empty sequence, whatever I call and whatever the functions that I pass do.

@@ -46,7 +46,8 @@ demo/main.stet is a longer example, which validates a form and scales a chart.
 - **Elements can be changed in place,** as in `xs.head() = 5` or `xs.max_by(key).count += 1`.
 - **A comparison `before(a, b)` has to be false for a tie,** so write it with `<` or `>`.
 - **A function that you pass may fail.** The call then stops, and passes the failure on.
-- **A sequence compares, prints and is saved as its list is.** JSON and the other formats refuse to read an empty one.
+- **A sequence compares and is saved as its list is.** JSON and the other formats refuse to read an empty one.
+- **It prints as its list does in a log,** even inside a failure. An ordinary string gets that same text, so there a `"` inside an element is `\x22`, a Char or a type's own text may be in double quotes, and a text or a record is cut off at 1,000 bytes. For exactly a list's string, write `"{xs.items}"`.
 - **NaNs are treated as in a list.** `min` and `max` return a NaN if there is one, and a sort puts them last. To get the range of a series with gaps, use `min_by(x => x)` and `max_by(x => x)`, which skip them.
 - **Costs are a list's,** since a sequence is one. Conversions take constant time. They, `concat`, `reversed`, the sorts and `into_reduced` reuse their input, and copy it first only if you use it again.
 

@@ -13,8 +13,10 @@ pub type NonEmpty<T: Any> { pub readonly items: List<T> } where items.size > 0
 // Sequences are compared, ordered and printed as their lists are, if their elements can be.
 NonEmpty is Ordered
 
+// A log would quote a Text as one string, escape its elements twice and cut it off at 1,000 bytes.
+// A type has just one text, so an ordinary string also gets the elements as a log writes them.
 NonEmpty<T: Shown> is Shown {
-  fn text(self) -> Text { "{@items}" }
+  fn text(self) -> LogLine { "{@items}" }
 }
 
 // Every format, such as JSON, writes a sequence as a plain list, and refuses to read an empty one.

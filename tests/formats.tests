@@ -2,6 +2,7 @@
 import bytes { Bytes }
 import json { Json }
 import nonempty { NonEmpty }
+import system { FakeLog }
 
 test "sequences compare and print as their lists do" (a: NonEmpty<u8>, b: NonEmpty<u8>) {
   expect (a == b) == (a.items == b.items) and (a < b) == (a.items < b.items)
@@ -12,6 +13,46 @@ test "a sequence prints as a list" {
   expect "{NonEmpty(1, [2])}" == "[1, 2]"
   expect "{NonEmpty("a", ["b"])}" == `["a", "b"]`
   expect "{NonEmpty(NonEmpty(1), [NonEmpty(2, [3])])}" == "[[1], [2, 3]]"
+}
+
+data Problem { field: Text }
+data Rejected { problems: NonEmpty<Problem> }
+
+test "a failure that holds a sequence is logged by its parts" with Log = FakeLog.new() {
+  rejected = Rejected { problems: NonEmpty(Problem { field: "name" }) }
+  Log.line("error: {rejected}")
+  expect Log.lines == [`error: Rejected { problems: [Problem { field: "name" }] }`]
+}
+
+fn logged<T: Shown>(value: T) -> Text {
+  line: LogLine = "got {value}"
+  line
+}
+
+test "a sequence is logged as its list is" (words: NonEmpty<Text>, rows: NonEmpty<NonEmpty<Char>>) {
+  problems = words.map(field => Problem { field })
+  expect logged(words) == logged(words.items) and logged(problems) == logged(problems.items)
+  expect logged(rows) == logged(rows.items.map(row => row.items))
+}
+
+test "a long sequence is logged whole" {
+  expect logged(NonEmpty(7, List.filled(999, 7))) == "got [{"7, ".repeat(999)}7]"
+}
+
+test "an element can't start a new line of a log" {
+  expect logged(NonEmpty("a\nerror: \"b\"")) == `got ["a\x0aerror: \x22b\x22"]`
+}
+
+// README.md lists these differences from a list.
+test "an ordinary string has the elements as a log writes them, unless it's given the items" {
+  quote = NonEmpty(`"`)
+  expect "{quote}" == `["\x22"]` and "{quote.items}" == `["\""]`
+
+  letter = NonEmpty<Char>.new('a')
+  expect "{letter}" == `["a"]` and "{letter.items}" == "['a']"
+
+  long = NonEmpty("x".repeat(1001))
+  expect "{long}" == "[\"{"x".repeat(1000)}...\"]" and "{long.items}" == "[\"{long.head()}\"]"
 }
 
 test "a sequence can be a key" {
