@@ -16,5 +16,6 @@
 
 ## Other rules
 - `group_by` lists the groups in the order in which their keys first appear, and each keeps its members in their order.
-- `reduce` returns a lone element without calling its function.
+- `map`, `flat_map`, `filter`, `group_by`, `min_by` and `max_by` call their function once for each element, in order. The sorts and `chunks_by` make the calls that a list's do, so `chunks_by` may ask for an element's key twice.
+- `reduce`, `into_reduced`, `min_with`, `max_with`, `sorted_with` and `chunks_by` don't call their function for a lone element.
 - A comparison that isn't a valid order gives an unspecified order, but a sort still keeps every element.
