@@ -3,25 +3,63 @@ import nonempty { NonEmpty }
 
 const element_count = 1_000_000
 
+// An operation may take this many times as long as a list's. In a development build, building a
+// sequence by concat takes about twice as long, and the others less.
+const max_slowdown = 4
+
+// A busy machine only ever adds time, so each side is judged by its fastest round. The first rounds
+// always run, since one slow start by the list would excuse a slow sequence.
+const min_rounds = 3
+const max_rounds = 30
+
 data WrongAnswer { operation: Text }
-data TooSlow { operation: Text }
+data TooSlow { operation: Text, sequence_time: Duration, list_time: Duration }
 
-fn compare<R: Equal>(operation: Str, on_sequence: fn() -> R, on_list: fn() -> R) {
-  start = Clock.monotonic()
-  expected = on_list()
-  middle = Clock.monotonic()
-  answer = on_sequence()
-  sequence_time = Clock.monotonic() - middle
-  list_time = middle - start
-  Console.print("{operation}: {sequence_time}, against a list's {list_time}")
-
-  if answer != expected { fail WrongAnswer { operation } }
-
-  // This leaves room for a busy machine. Quadratic work would take minutes at this size.
-  if sequence_time > list_time * 10 + 2s { fail TooSlow { operation } }
+fn scattered(seed: Int) -> NonEmpty<Int> {
+  list = List.filled_by(element_count, index => (seed + index) * 7919 % 100_003)
+  NonEmpty.from_list(list) else panic("the list was just filled")
 }
 
-fn scattered(index: Int) -> Int { index * 7919 % 100_003 }
+fn timed<R>(work: fn() -> R) -> (R, Duration) {
+  start = Clock.monotonic()
+  answer = work()
+  (answer, Clock.monotonic() - start)
+}
+
+fn compare<R: Equal>(
+  operation: Str,
+  on_sequence: fn(NonEmpty<Int>) -> R,
+  on_list: fn(List<Int>) -> R,
+) {
+  var sequence_time = 1h, list_time = 1h
+  for round in 1..=max_rounds {
+    // Each round has other numbers, or an optimized build would do the work once, before the loop.
+    numbers = scattered(round)
+    (expected, list_round) = timed(() => on_list(numbers.items))
+    (answer, sequence_round) = timed(() => on_sequence(numbers))
+    if answer != expected { fail WrongAnswer { operation } }
+
+    list_time = min(list_time, list_round)
+    sequence_time = min(sequence_time, sequence_round)
+    if round >= min_rounds and sequence_time <= list_time * max_slowdown {
+      Console.print("{operation}: {sequence_time}, against a list's {list_time}")
+      return
+    }
+  }
+
+  fail TooSlow { operation, sequence_time, list_time }
+}
+
+fn has_lower_key(a: Int, b: Int) -> Bool { a % 999 < b % 999 }
+
+fn mixed(total: Int, number: Int) -> Int { total *% 31 +% number }
+
+// A list has no reduce, min_with or max_with, so those are set against this loop.
+fn folded(list: [Int], step: fn(Int, Int) -> Int) -> Int {
+  var total = list[0]
+  for number in list[1..] { total = step(total, number) }
+  total
+}
 
 // `text + more` would build a new text each time, however it was called.
 fn appended(take text: Text, more: Str) -> Text {
@@ -29,19 +67,19 @@ fn appended(take text: Text, more: Str) -> Text {
   text
 }
 
-fn compare_building(list: List<Int>) {
+fn compare_building() {
   compare(
     "push and concat",
-    () => {
+    numbers => {
       var built = NonEmpty(0)
-      for number in list {
+      for number in numbers.items {
         built.push(number)
         built = built.concat(NonEmpty(number))
       }
 
       built.into_list()
     },
-    () => {
+    list => {
       var built: List<Int> = [0]
       for number in list {
         built.push(number)
@@ -53,77 +91,146 @@ fn compare_building(list: List<Int>) {
   )
 
   compare(
-    "from_list and into_list",
-    () => {
-      var moved = list
-      for _ in 0..element_count { moved = NonEmpty.from_list(moved)?.into_list() else [] }
-      moved
+    "append",
+    numbers => {
+      var built = NonEmpty(0)
+      for number in numbers.items { built.append([number, number]) }
+      built.into_list()
     },
-    () => list,
+    list => {
+      var built: List<Int> = [0]
+      for number in list { built.append([number, number]) }
+      built
+    },
+  )
+
+  compare("new", numbers => NonEmpty(0, numbers.items).into_list(), list => [0] + list)
+
+  // A conversion takes constant time, so these take as long as they do with a lone element.
+  compare(
+    "from_list and into_list",
+    numbers => converted_often(numbers.items),
+    list => converted_often([list[0]]) + list[1..],
   )
 }
 
-fn compare_reducing(numbers: NonEmpty<Int>, list: List<Int>) {
-  compare("min", () => some(numbers.min()), () => list.min())
-  compare("max_by", () => numbers.max_by(n => n % 999), () => list.max_by(n => n % 999) else -1)
-  compare("max_with", () => some(numbers.max_with((a, b) => a < b)), () => list.max())
-  compare("reduce", () => some(numbers.reduce((a, b) => max(a, b))), () => list.max())
+fn converted_often(take list: List<Int>) -> List<Int> {
+  for _ in 0..element_count { list = NonEmpty.from_list(list)?.into_list() else [] }
+  list
+}
+
+fn compare_reading() {
+  compare(
+    "head, last, size, tail and get",
+    numbers => numbers.items.map(
+      n => (numbers.head(), numbers.last(), numbers.size(), numbers.tail().get(n), numbers.get(n))
+    ),
+    list => list.map(n => (list[0], list[list.size - 1], list.size, list[1..].get(n), list.get(n))),
+  )
+}
+
+fn compare_extremes() {
+  compare("min", numbers => some(numbers.min()), list => list.min())
+  compare("max", numbers => some(numbers.max()), list => list.max())
+  compare(
+    "min_by",
+    numbers => numbers.min_by(n => n % 999),
+    list => list.min_by(n => n % 999) else -1,
+  )
+
+  compare(
+    "max_by",
+    numbers => numbers.max_by(n => n % 999),
+    list => list.max_by(n => n % 999) else -1,
+  )
+
+  compare(
+    "min_with",
+    numbers => numbers.min_with(has_lower_key),
+    list => folded(list, (best, n) => if has_lower_key(n, best) { n } else { best }),
+  )
+
+  compare(
+    "max_with",
+    numbers => numbers.max_with(has_lower_key),
+    list => folded(list, (best, n) => if has_lower_key(best, n) { n } else { best }),
+  )
+}
+
+fn compare_reducing() {
+  compare("reduce", numbers => numbers.reduce(mixed), list => folded(list, mixed))
 
   // These would be quadratic if the text so far were copied at each step.
-  words = numbers.map(n => "{n}")
-  compare("reduce of texts", () => words.reduce(appended), () => words.items.join(""))
-  compare("into_reduced", () => words.into_reduced(appended), () => words.items.join(""))
+  words = scattered(0).map(n => "{n}")
+  compare("reduce of texts", _ => words.reduce(appended), _ => words.items.join(""))
+
+  // Each side makes the words that it uses up.
+  compare(
+    "into_reduced",
+    numbers => numbers.map(n => "{n}").into_reduced(appended),
+    list => list.map(n => "{n}").join(""),
+  )
 }
 
-fn compare_transforming(numbers: NonEmpty<Int>, list: List<Int>) {
-  compare("map", () => numbers.map(n => n / 2).into_list(), () => list.map(n => n / 2))
-  compare("filter", () => numbers.filter(n => n % 2 == 0), () => list.filter(n => n % 2 == 0))
+fn compare_transforming() {
+  compare("map", numbers => numbers.map(n => n / 2).into_list(), list => list.map(n => n / 2))
   compare(
-    "flat_map",
-    () => numbers.flat_map(n => NonEmpty(n, [n / 2])).into_list(),
-    () => list.flat_map(n => [n, n / 2]),
+    "filter",
+    numbers => numbers.filter(n => n % 2 == 0),
+    list => list.filter(n => n % 2 == 0),
   )
 
-  compare("reversed", () => numbers.reversed().into_list(), () => list.reversed())
-  compare("sorted", () => numbers.sorted().into_list(), () => list.sorted())
+  compare(
+    "flat_map",
+    numbers => numbers.flat_map(n => NonEmpty(n, [n / 2])).into_list(),
+    list => list.flat_map(n => [n, n / 2]),
+  )
+
+  compare("reversed", numbers => numbers.reversed().into_list(), list => list.reversed())
+  compare("sorted", numbers => numbers.sorted().into_list(), list => list.sorted())
   compare(
     "sorted_by",
-    () => numbers.sorted_by(n => n % 999).into_list(),
-    () => list.sorted_by(n => n % 999),
+    numbers => numbers.sorted_by(n => n % 999).into_list(),
+    list => list.sorted_by(n => n % 999),
   )
 
   compare(
     "sorted_with",
-    () => numbers.sorted_with((a, b) => a % 999 < b % 999).into_list(),
-    () => {
+    numbers => numbers.sorted_with(has_lower_key).into_list(),
+    list => {
       var sorted = list
-      sorted.sort_with((a, b) => a % 999 < b % 999)
+      sorted.sort_with(has_lower_key)
       sorted
     },
   )
 }
 
-fn compare_grouping(numbers: NonEmpty<Int>, list: List<Int>) {
+fn compare_grouping() {
   for keys in [1, 100_003] {
     compare(
       "group_by with {keys.with_noun("key", "keys")}",
-      () => numbers.group_by(n => n % keys).items.map(group => (group.key, group.members.size())),
-      () => list.group_by(n => n % keys).map((key, members) => (key, members.size)),
+      numbers => numbers
+        .group_by(n => n % keys).items
+        .map(group => (group.key, group.members.size())),
+      list => list.group_by(n => n % keys).map((key, members) => (key, members.size)),
     )
   }
 
-  compare(
-    "chunks_by",
-    () => numbers.chunks_by(n => n / 50_000).items.map(run => run.size()),
-    () => list.chunks_by(n => n / 50_000).map(run => run.size),
-  )
+  // A list lends its runs, but a sequence has to own its elements, so the list's are copied too.
+  for width in [1, 50_000] {
+    compare(
+      "chunks_by with {width.with_noun("number", "numbers")} to a key",
+      numbers => numbers.chunks_by(n => n / width).items.map(run => run.size()),
+      list => list.chunks_by(n => n / width).map(run => run.list()).map(run => run.size),
+    )
+  }
 }
 
 fn main() {
-  list = List.filled_by(element_count, scattered)
-  numbers = NonEmpty.from_list(list) else panic("the list was just filled")
-  compare_building(list)
-  compare_reducing(numbers, list)
-  compare_transforming(numbers, list)
-  compare_grouping(numbers, list)
+  compare_building()
+  compare_reading()
+  compare_extremes()
+  compare_reducing()
+  compare_transforming()
+  compare_grouping()
 }
