@@ -4,6 +4,7 @@
 pub module
 
 must not panic
+must terminate
 
 // A list with at least one element. `items` is that list, which anyone may read: loop over it,
 // index it, or pass it wherever a `[T]` is expected. Only this module can change it, so a call that
@@ -123,10 +124,19 @@ fn NonEmpty.find_min_with<T: Any, E>(self, before: fn(T, T) -> Bool fails E) -> 
     every item in @items { not before(item, @items[result]) }
   }
 
+  // Every earlier element is larger, so this is the first of any that tie.
+  claim if succeeds and is_strict_weak_order(@items, before) {
+    every earlier in 0..result { before(@items[result], @items[earlier]) }
+  }
+
   var smallest = 0
   for index in 1..@items.size {
     invariant if is_strict_weak_order(@items, before) {
       every seen in 0..index { not before(@items[seen], @items[smallest]) }
+    }
+
+    invariant if is_strict_weak_order(@items, before) {
+      every earlier in 0..smallest { before(@items[smallest], @items[earlier]) }
     }
 
     if before(@items[index], @items[smallest]) { smallest = index }
@@ -277,6 +287,11 @@ pub fn NonEmpty.group_by<T: Copy, K: Key + Copy, E>(
     }
   }
 
+  // The groups are in the order in which their keys first appear.
+  claim if succeeds {
+    identical(result.items.map(group => group.key), without_repeats(@items.map(key)))
+  }
+
   // A list's `group_by` isn't used, since its groups are only known to be non-empty if the key has
   // no effects. Here each group, and the sequence of them, starts out with an element.
   var groups = NonEmpty(Group { key: key(@head()), members: NonEmpty<T>.new(@head()) })
@@ -293,6 +308,11 @@ pub fn NonEmpty.group_by<T: Copy, K: Key + Copy, E>(
     invariant every group in groups.items {
       identical(group.members.items, @items[..index].filter(item => key(item) == group.key))
     }
+
+    invariant identical(
+      groups.items.map(group => group.key),
+      without_repeats(@items[..index].map(key)),
+    )
 
     next = @items[index]
     next_key = key(next)
@@ -330,4 +350,14 @@ pub spec fn combined_from_left<T: Exact, E>(items: [T], combine: fn(T, T) -> T f
   } else {
     combine(combined_from_left(items[..last], combine), items[last])
   }
+}
+
+// The first appearance of each value, in order.
+pub spec fn without_repeats<T: Exact + Equal>(values: [T]) -> [T] {
+  claim every value in values { result.has(value) }
+  claim every value in result { values.has(value) }
+
+  last = values.last() else return []
+  earlier = values[..values.size - 1]
+  if earlier.has(last) { without_repeats(earlier) } else { without_repeats(earlier) + [last] }
 }

@@ -50,6 +50,19 @@ pub proof fn nothing_lies_beyond_an_extreme(numbers: NonEmpty<Int>, before: fn(I
   }
 }
 
+pub proof fn the_first_of_any_ties_is_the_extreme(
+  numbers: NonEmpty<Int>,
+  before: fn(Int, Int) -> Bool,
+) {
+  require is_strict_weak_order(numbers.items, before)
+
+  spec smallest = numbers.min_with(before)
+  spec largest = numbers.max_with(before)
+
+  claim numbers.items.first_where(number => not before(smallest, number)) == smallest
+  claim numbers.items.first_where(number => not before(number, largest)) == largest
+}
+
 pub proof fn concat_is_associative(a: NonEmpty<Int>, b: NonEmpty<Int>, c: NonEmpty<Int>) {
   claim a.concat(b).concat(c) == a.concat(b.concat(c))
 }

@@ -205,8 +205,10 @@ fn compare_transforming() {
   )
 }
 
+type Divisor = Int where it > 0
+
 fn compare_grouping() {
-  for keys in [1, 100_003] {
+  for keys in [Divisor(1), 100_003] {
     compare(
       "group_by with {keys.with_noun("key", "keys")}",
       numbers => numbers
@@ -217,7 +219,7 @@ fn compare_grouping() {
   }
 
   // A list lends its runs, but a sequence has to own its elements, so the list's are copied too.
-  for width in [1, 50_000] {
+  for width in [Divisor(1), 50_000] {
     compare(
       "chunks_by with {width.with_noun("number", "numbers")} to a key",
       numbers => numbers.chunks_by(n => n / width).items.map(run => run.size()),
