@@ -59,6 +59,7 @@ demo/main.stet is a longer example, which validates a form and scales a chart.
 - `reduce` and `into_reduced` combine the elements from the left.
 - A sort keeps every element, and puts them in order. `sorted_by` and `sorted_with` keep ties as they were. Order and ties need a valid comparison, and no NaNs.
 - `group_by` has one group for each key that occurs, which holds just the elements with that key, in their order. The groups are in the order in which their keys first appear.
+- Reading and converting take constant time. An extreme, `reduce` and `reversed` take one pass, and `into_reduced` two. None of these allocates.
 
 The proofs are checked for Int elements and keys. Those about results are for any function that you pass, provided that it has no effects and doesn't fail.
 

@@ -1,4 +1,5 @@
 // Laws about several calls. This file is only here for its proofs, and users can't import it.
+import cost
 import ./nonempty { NonEmpty }
 
 pub proof fn a_list_comes_back_as_it_was(list: List<Int>) {
@@ -74,4 +75,60 @@ pub fn sorting_by_key_is_stable(numbers: NonEmpty<Int>, key: fn(Int) -> Int) -> 
   claim keeps_ties(result.items, numbers.items, (a, b) => key(a) < key(b))
 
   numbers.sorted_by(key)
+}
+
+// The claims about cost are here, and not on the calls themselves, since copying an element or
+// calling a user's function may cost any amount. A step is roughly one pass of a loop.
+pub fn reading_takes_constant_time(
+  numbers: NonEmpty<Int>,
+  index: Int,
+) -> (Int, Int, Int, Int?, [Int]) {
+  claim never allocates
+  claim cost.steps() == 0
+
+  (numbers.size(), numbers.head(), numbers.last(), numbers.get(index), numbers.tail())
+}
+
+pub fn converting_takes_constant_time(take list: List<Int>) -> List<Int>? {
+  claim never allocates
+  claim cost.steps() == 0
+
+  sequence = try NonEmpty.from_list(list)
+  sequence.into_list()
+}
+
+pub fn each_extreme_takes_one_pass(numbers: NonEmpty<Int>) -> [Int; 6] {
+  claim never allocates
+  claim cost.steps() <= 6 * numbers.items.size
+
+  [
+    numbers.min(),
+    numbers.max(),
+    numbers.min_by(number => number / 2),
+    numbers.max_by(number => number / 2),
+    numbers.min_with((a, b) => a < b),
+    numbers.max_with((a, b) => a < b),
+  ]
+}
+
+pub fn reduce_takes_one_pass(numbers: NonEmpty<Int>) -> Int {
+  claim never allocates
+  claim cost.steps() <= numbers.items.size
+
+  numbers.reduce((a, b) => a +% b)
+}
+
+// Taking the head out shifts the others down, which is a second pass.
+pub fn into_reduced_takes_two_passes(take numbers: NonEmpty<Int>) -> Int {
+  claim never allocates
+  claim cost.steps() <= 2 * old numbers.items.size
+
+  numbers.into_reduced((a, b) => a +% b)
+}
+
+pub fn reversed_works_in_place(take numbers: NonEmpty<Int>) -> NonEmpty<Int> {
+  claim never allocates
+  claim cost.steps() <= old numbers.items.size
+
+  numbers.reversed()
 }
