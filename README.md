@@ -57,15 +57,14 @@ demo/main.stet is a longer example, which validates a form and scales a chart.
 - `head`, `last`, `get`, `tail`, `size`, `min`, `max`, `min_by`, `max_by`, `map`, `flat_map`, `filter`, `reversed`, `push`, `append`, `concat` and `chunks_by` give what a list would. Concatenation is associative.
 - Given a valid comparison, `min_with` and `max_with` return an element that no other lies beyond, and the first of any that tie.
 - `reduce` and `into_reduced` combine the elements from the left.
-- A sort keeps every element, and puts them in order. `sorted_by` and `sorted_with` keep ties as they were. Order and ties need a valid comparison, and no NaNs.
+- A sort keeps every element, and puts them in order. It keeps ties as they were. Order and ties need a valid comparison, and no NaNs.
 - `group_by` has one group for each key that occurs, which holds just the elements with that key, in their order. The groups are in the order in which their keys first appear.
 - Reading and converting take constant time. An extreme, `reduce` and `reversed` take one pass, and `into_reduced` two. None of these allocates.
 
-The proofs are checked for Int elements and keys. Those about results are for any function that you pass, provided that it has no effects and doesn't fail.
+The proofs are checked for Int elements and keys, and most for floats and texts too. Those about results are for any function that you pass, provided that it has no effects and doesn't fail.
 
 ## What's only tested
 - Other element types: text, records, floats with NaNs, optionals, borrows, and values that can't be copied or must be finished.
-- That `sorted` is stable.
 - What's returned when a function that you pass fails or has effects.
 - Comparing, printing, formats and changing an element in place.
 - Cost: test/large.stet times the main operations against a list's, on a million elements.

@@ -234,7 +234,9 @@ pub fn NonEmpty.sorted<T: Ordered>(take self) -> NonEmpty<T> {
   claim is_permutation(result.items, old @items)
 
   // Only a NaN, or a value that holds one, isn't equal to itself.
-  claim if every item in old @items { item == item } { result.items.sorted((a, b) => a < b) }
+  claim if every item in old @items { item == item } {
+    result.items.sorted((a, b) => a < b) and keeps_ties(result.items, old @items, (a, b) => a < b)
+  }
 
   @items.sort()
   self

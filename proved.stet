@@ -77,6 +77,55 @@ pub fn sorting_by_key_is_stable(numbers: NonEmpty<Int>, key: fn(Int) -> Int) -> 
   numbers.sorted_by(key)
 }
 
+// A generic call is proved for the types that this package gives it. Ints that tie are identical,
+// so they can't show which of them was chosen, or whether a sort is stable. Floats can, since 0.0
+// ties with -0.0, and they also have NaNs. Texts own memory, and are compared byte by byte.
+pub fn claims_hold_for_floats(
+  floats: NonEmpty<F64>,
+  key: fn(F64) -> F64,
+  before: fn(F64, F64) -> Bool,
+  combine: fn(take F64, F64) -> F64,
+) {
+  make_each_call(floats, key, before, combine)
+}
+
+pub fn claims_hold_for_texts(
+  texts: NonEmpty<Text>,
+  key: fn(Text) -> Text,
+  before: fn(Text, Text) -> Bool,
+  combine: fn(take Text, Text) -> Text,
+) {
+  make_each_call(texts, key, before, combine)
+  _ = texts.group_by(key)  // A float can't be a group's key.
+}
+
+fn make_each_call<T: Ordered + Copy + Owned>(
+  sequence: NonEmpty<T>,
+  key: fn(T) -> T,
+  before: fn(T, T) -> Bool,
+  combine: fn(take T, T) -> T,
+) {
+  _ = (NonEmpty.from_list(sequence.into_list()), sequence.size(), sequence.tail())
+  _ = (sequence.min(), sequence.max(), sequence.min_with(before), sequence.max_with(before))
+  _ = (sequence.reduce(combine), sequence.into_reduced((take a, take b) => combine(a, b)))
+  _ = (sequence.map(key), sequence.flat_map(item => NonEmpty(item, [key(item)])))
+  _ = (sequence.filter(item => item < key(item)), sequence.chunks_by(key))
+  _ = (sequence.sorted(), sequence.sorted_by(key), sequence.sorted_with(before))
+
+  var grown = sequence.concat(sequence.reversed())
+  grown.push(sequence.head())
+}
+
+pub fn float_keys_are_searched_as_in_a_list(
+  floats: NonEmpty<F64>,
+  key: fn(F64) -> F64,
+) -> (F64, F64) {
+  claim identical(floats.items.min_by(key), some(result.0))
+  claim identical(floats.items.max_by(key), some(result.1))
+
+  (floats.min_by(key), floats.max_by(key))
+}
+
 // The claims about cost are here, and not on the calls themselves, since copying an element or
 // calling a user's function may cost any amount. A step is roughly one pass of a loop.
 pub fn reading_takes_constant_time(
