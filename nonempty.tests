@@ -64,6 +64,10 @@ test "an extreme is changed in place" {
   numbers.max_by(number => number) = 0
   numbers.max_with((a, b) => a < b) += 1
   expect numbers.items == [6, 0, 1]
+
+  numbers.min_by(number => number) = 7
+  numbers.min_with((a, b) => a < b) += 1
+  expect numbers.items == [6, 7, 2]
 }
 
 test "reduce works from the left" {
@@ -191,6 +195,35 @@ test "an element that holds a NaN goes last, even if it's smaller by its other p
   pairs = NonEmpty((0, 0.0 / 0.0), [(1, 0.0)])
   expect pairs.head() < pairs.last()
   expect pairs.sorted().map(pair => pair.0).items == [1, 0]
+}
+
+// The proofs leave out where a sort puts NaNs. These few values often tie, and their bits differ.
+type Reading = nan | negative_nan | zero | negative_zero | one
+
+fn Reading.value(self) -> F64 {
+  match self {
+    :nan => F64.from_bits(0x7ff8_0000_0000_0000)
+    :negative_nan => F64.from_bits(0xfff8_0000_0000_0000)
+    :zero => 0.0
+    :negative_zero => -0.0
+    :one => 1.0
+  }
+}
+
+// A stable sort that puts NaNs last, without sorting.
+fn collected_by_value(floats: [F64]) -> List<F64> {
+  floats.filter(x => x == 0.0) + floats.filter(x => x == 1.0) + floats.filter(x => x.is_nan())
+}
+
+test "a sort puts NaNs last, and keeps them and the zeros in order" (readings: NonEmpty<Reading>) {
+  // The longer ones are sorted another way.
+  for repeats in [1, 30] {
+    floats = NonEmpty(readings, List.filled(repeats - 1, readings))
+      .flat_map(part => part.map(Reading.value))
+    expected = collected_by_value(floats.items).map(x => x.bits())
+    expect floats.sorted().items.map(x => x.bits()) == expected
+    expect floats.sorted_by(x => x).items.map(x => x.bits()) == expected
+  }
 }
 
 test "groups are in the order in which their keys first appear" {

@@ -61,7 +61,7 @@ test "a sequence can be a key" {
 }
 
 data Series is Json, Bytes { points: NonEmpty<Int> }
-data PlainSeries is Bytes { points: List<Int> }
+data PlainSeries is Json, Bytes { points: List<Int> }
 
 test "JSON holds a sequence as an array" {
   series = Series { points: NonEmpty(1, [2]) }
@@ -74,6 +74,20 @@ test "JSON can't bring in an empty sequence" {
 
   message = "{json.decode<Series>(`{"points":[]}`)}" catch problem { "{problem}" }
   expect message.contains("must have at least one element")
+}
+
+test "a sequence is saved as its list is" (points: NonEmpty<Int>) {
+  series = Series { points }
+  plain = PlainSeries { points: points.items }
+  expect json.encode(series) == json.encode(plain) and bytes.encode(series) == bytes.encode(plain)
+  expect json.decode<Series>(json.encode(plain)) == series
+}
+
+data Grid is Json { rows: NonEmpty<NonEmpty<Int>> }
+
+test "JSON can't bring in an empty sequence inside another" {
+  expect json.decode<Grid>(`{"rows":[[1],[2]]}`).rows == NonEmpty(NonEmpty(1), [NonEmpty(2)])
+  expect json.try_decode<Grid>(`{"rows":[[1],[]]}`) is none
 }
 
 test "bytes are read as a sequence exactly when they hold an element" (points: List<Int>) {
