@@ -45,11 +45,11 @@ demo/main.stet is a longer example, which validates a form and scales a chart.
 - **For anything else, use `items`,** which is the list itself, read-only: `for x in xs.items`, `xs.items[2]`, `xs.items.sum()`. A call that could empty it, such as `xs.items.pop()`, doesn't compile.
 - **Elements can be changed in place,** as in `xs.head() = 5` or `xs.max_by(key).count += 1`.
 - **A comparison `before(a, b)` has to be false for a tie,** so write it with `<` or `>`.
-- **A function that you pass may fail.** The call then stops, and passes the failure on.
+- **A function that you pass may fail or have effects.** It gets the calls that a list would make. At its first failure the call stops, and passes the failure on.
 - **A sequence compares and is saved as its list is.** JSON and the other formats refuse to read an empty one.
 - **It prints as its list does in a log,** even inside a failure. An ordinary string gets that same text, so there a `"` inside an element is `\x22`, a Char or a type's own text may be in double quotes, and a text or a record is cut off at 1,000 bytes. For exactly a list's string, write `"{xs.items}"`.
 - **NaNs are treated as in a list.** `min` and `max` return a NaN if there is one, and a sort puts them last. To get the range of a series with gaps, use `min_by(x => x)` and `max_by(x => x)`, which skip them.
-- **Costs are a list's,** since a sequence is one. Conversions take constant time. They, `concat`, `reversed`, the sorts and `into_reduced` reuse their input, and copy it first only if you use it again.
+- **Costs are a list's,** since a sequence is one. The exception is `chunks_by`, which copies each run where a list lends it. Conversions take constant time. They, `concat`, `reversed`, the sorts and `into_reduced` reuse their input, and copy it first only if you use it again.
 
 ## What's proved
 - No call makes an empty sequence or an empty group, and none panics or runs forever, unless a function that you passed does or memory runs out.
@@ -61,10 +61,19 @@ demo/main.stet is a longer example, which validates a form and scales a chart.
 - `group_by` has one group for each key that occurs, which holds just the elements with that key, in their order. The groups are in the order in which their keys first appear.
 - Reading and converting take constant time. An extreme, `reduce` and `reversed` take one pass, and `into_reduced` two. None of these allocates.
 
-The proofs are checked for Int elements and keys, and most for floats and texts too. Those about results are for any function that you pass, provided that it has no effects and doesn't fail.
+Where the proofs stop:
+- They're checked for Int elements and keys. The calls' own claims, in nonempty.stet, are also checked for floats and texts. The laws in proved.stet, which include associativity and the stability of `sorted_by`, are nearly all for Ints alone.
+- Those about results are for any function that you pass, provided that it has no effects and doesn't fail.
+- Those about cost are for Ints and a simple function, and count steps and not time.
+- They assume the claims of Stet's own lists and Maps.
+
+## What's checked as your program is built or runs
+- The compiler refuses code outside the package that could empty `items`. test/misuse.sh tries the ways to do that, from another project.
+- That a sequence has an element is part of its type. Wherever your build can't prove that for your own types and functions, it's checked at run time.
 
 ## What's only tested
-- Other element types: text, records, floats with NaNs, optionals, borrows, and values that can't be copied or must be finished.
-- What's returned when a function that you pass fails or has effects.
-- Comparing, printing, formats and changing an element in place.
-- Cost: test/large.stet times the main operations against a list's, on a million elements.
+- Other element types: records, optionals, borrows, and values that can't be copied or must be finished.
+- Where a sort puts NaNs.
+- Which calls a function gets when it has effects or fails, and what's returned then. tests/callbacks.tests compares each operation that takes a function with a list's, and has it fail at each call in turn.
+- Comparing, printing, logging, changing an element in place, and saving as JSON or bytes. No other format is tried.
+- The other costs. On a million elements, test/large.stet allows each operation in the table four times as long as a list takes for the same job. Nothing checks that a sort reuses its input.
