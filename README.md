@@ -62,7 +62,7 @@ demo/main.stet is a longer example, which validates a form and scales a chart.
 - Reading and converting take constant time. An extreme, `reduce` and `reversed` take one pass, and `into_reduced` two. None of these allocates.
 
 Where the proofs stop:
-- They're checked for Int elements and keys. The calls' own claims, in nonempty.stet, are also checked for floats and texts. The laws in proved.stet, which include associativity and the stability of `sorted_by`, are nearly all for Ints alone.
+- They're checked for Int elements and keys. The calls' own claims, in nonempty.stet, are also checked for texts and, apart from `group_by`'s, for floats. The laws in proved.stet, which include associativity and the stability of `sorted_by`, are nearly all for Ints alone.
 - Those about results are for any function that you pass, provided that it has no effects and doesn't fail.
 - Those about cost are for Ints and a simple function, and count steps and not time.
 - They assume the claims of Stet's own lists and Maps.
