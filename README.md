@@ -59,12 +59,12 @@ demo/main.stet is a longer example, which validates a form and scales a chart.
 - `reduce` and `into_reduced` combine the elements from the left.
 - A sort keeps every element, and puts them in order. It keeps ties as they were. Order and ties need a valid comparison, and no NaNs.
 - `group_by` has one group for each key that occurs, which holds just the elements with that key, in their order. The groups are in the order in which their keys first appear.
-- Reading and converting take constant time. An extreme, `reduce` and `reversed` take one pass, and `into_reduced` two. None of these allocates.
+- Reading, converting, finding an extreme, reducing and `reversed` allocate nothing, so they don't copy a sequence that they could read or reuse.
 
 Where the proofs stop:
 - They're checked for Int elements and keys. The calls' own claims, in nonempty.stet, are also checked for texts and, apart from `group_by`'s, for floats. The laws in proved.stet, which include associativity and the stability of `sorted_by`, are nearly all for Ints alone.
 - Those about results are for any function that you pass, provided that it has no effects and doesn't fail.
-- Those about cost are for Ints and a simple function, and count steps and not time.
+- Those about allocating are for Ints and a simple function, and say nothing about time.
 - They assume the claims of Stet's own lists and Maps.
 
 ## What's checked as your program is built or runs
@@ -76,4 +76,4 @@ Where the proofs stop:
 - Where a sort puts NaNs.
 - Which calls a function gets when it has effects or fails, and what's returned then. tests/callbacks.tests compares each operation that takes a function with a list's, and has it fail at each call in turn.
 - Comparing, printing, logging, changing an element in place, and saving as JSON or bytes. No other format is tried.
-- The other costs. On a million elements, test/large.stet allows each operation in the table four times as long as a list takes for the same job. Nothing checks that a sort reuses its input.
+- Time. On a million elements, test/large.stet allows each operation in the table four times as long as a list takes for the same job. Nothing checks that a sort reuses its input.

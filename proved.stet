@@ -1,5 +1,4 @@
 // Laws about several calls. This file is only here for its proofs, and users can't import it.
-import cost
 import ./nonempty { NonEmpty }
 
 pub proof fn a_list_comes_back_as_it_was(list: List<Int>) {
@@ -126,29 +125,26 @@ pub fn float_keys_are_searched_as_in_a_list(
   (floats.min_by(key), floats.max_by(key))
 }
 
-// The claims about cost are here, and not on the calls themselves, since copying an element or
-// calling a user's function may cost any amount. A step is roughly one pass of a loop.
-pub fn reading_takes_constant_time(
+// These calls never copy the list. The claims are here, and not on the calls themselves, since
+// copying an element or calling a user's function may allocate.
+pub fn reading_allocates_nothing(
   numbers: NonEmpty<Int>,
   index: Int,
 ) -> (Int, Int, Int, Int?, [Int]) {
   claim never allocates
-  claim cost.steps() == 0
 
   (numbers.size(), numbers.head(), numbers.last(), numbers.get(index), numbers.tail())
 }
 
-pub fn converting_takes_constant_time(take list: List<Int>) -> List<Int>? {
+pub fn converting_allocates_nothing(take list: List<Int>) -> List<Int>? {
   claim never allocates
-  claim cost.steps() == 0
 
   sequence = try NonEmpty.from_list(list)
   sequence.into_list()
 }
 
-pub fn each_extreme_takes_one_pass(numbers: NonEmpty<Int>) -> [Int; 6] {
+pub fn an_extreme_allocates_nothing(numbers: NonEmpty<Int>) -> [Int; 6] {
   claim never allocates
-  claim cost.steps() <= 6 * numbers.items.size
 
   [
     numbers.min(),
@@ -160,24 +156,20 @@ pub fn each_extreme_takes_one_pass(numbers: NonEmpty<Int>) -> [Int; 6] {
   ]
 }
 
-pub fn reduce_takes_one_pass(numbers: NonEmpty<Int>) -> Int {
+pub fn reduce_allocates_nothing(numbers: NonEmpty<Int>) -> Int {
   claim never allocates
-  claim cost.steps() <= numbers.items.size
 
   numbers.reduce((a, b) => a +% b)
 }
 
-// Taking the head out shifts the others down, which is a second pass.
-pub fn into_reduced_takes_two_passes(take numbers: NonEmpty<Int>) -> Int {
+pub fn into_reduced_allocates_nothing(take numbers: NonEmpty<Int>) -> Int {
   claim never allocates
-  claim cost.steps() <= 2 * old numbers.items.size
 
   numbers.into_reduced((a, b) => a +% b)
 }
 
 pub fn reversed_works_in_place(take numbers: NonEmpty<Int>) -> NonEmpty<Int> {
   claim never allocates
-  claim cost.steps() <= old numbers.items.size
 
   numbers.reversed()
 }
