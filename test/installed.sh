@@ -10,6 +10,21 @@ cd "$project"
 head -n 1 "$package/package.stet" > package.stet
 stet add "$package" acme/nonempty
 
+# A type that can't be printed hides every field of a failure that holds it, with no warning. So
+# each public type has to be printable when what it holds is.
+types=$(sed -nE 's/^pub (unique )?(type|data) ([A-Za-z0-9]+(<[^>]*>)?).*/\3/p' "$package/nonempty.stet" \
+  | sed -E 's/([<,]) *[A-Z][^,>]*/\1Text/g')
+[ -n "$types" ] || { echo "No public types were found."; exit 1; }
+
+for type in $types; do
+  cat > user.stet <<END
+import acme/nonempty
+
+pub fn log(value: nonempty.$type) { Log.line("got {value}") }
+END
+  stet check user.stet || { echo "A user can't print a $type."; exit 1; }
+done
+
 cat > signup.stet <<'END'
 import acme/nonempty { Group, NonEmpty }
 
