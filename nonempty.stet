@@ -270,6 +270,14 @@ pub fn NonEmpty.sorted_with<T, E>(take self, before: fn(T, T) -> Bool fails E) -
 // The elements that share a key.
 pub data Group<K, T> { key: K, members: NonEmpty<T> }
 
+// Stet doesn't print an installed package's record by its parts if it holds a collection.
+Group<K: Shown, T: Shown> is Shown {
+  fn text(self) -> LogLine {
+    key: LogLine = "{@key}"  // At the start of a line, even a plain word is quoted, as in a record.
+    "Group \{ key: {key}, members: {@members} }"
+  }
+}
+
 // Gathers copies of the elements into one group for each key. The groups are in the order in which
 // their keys first appear, and each keeps its members in their order.
 pub fn NonEmpty.group_by<T: Copy, K: Key + Copy, E>(

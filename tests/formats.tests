@@ -35,6 +35,24 @@ test "a sequence is logged as its list is" (words: NonEmpty<Text>, rows: NonEmpt
   expect logged(rows) == logged(rows.items.map(row => row.items))
 }
 
+// Stet prints this by its parts.
+data Group<K, T> { key: K, members: List<T> }
+
+fn check_logged_as_records<K: Key + Copy + Shown>(keys: NonEmpty<K>) {
+  groups = keys.group_by(key => key)
+  records = groups.items.map(group => Group { key: group.key, members: group.members.items })
+  expect logged(groups) == logged(records)
+}
+
+test "a group is logged as a record is" {
+  check_logged_as_records(NonEmpty("name", ["", "a\nerror: \"b\"", "name"]))
+  check_logged_as_records(NonEmpty(1, [-1, 1]))
+  check_logged_as_records(NonEmpty(true, [false]))
+  check_logged_as_records(NonEmpty<Char>.new('a', ['\n']))
+  check_logged_as_records(NonEmpty((1, "a")))
+  check_logged_as_records(NonEmpty(Problem { field: "name" }))
+}
+
 test "a long sequence is logged whole" {
   expect logged(NonEmpty(7, List.filled(999, 7))) == "got [{"7, ".repeat(999)}7]"
 }
