@@ -59,6 +59,7 @@ demo/main.stet is a longer example, which validates a form and scales a chart.
 - `reduce` and `into_reduced` combine the elements from the left.
 - A sort keeps every element, and puts them in order. It keeps ties as they were. Order and ties need a valid comparison, and no NaNs.
 - `group_by` has one group for each key that occurs, which holds just the elements with that key, in their order. The groups are in the order in which their keys first appear.
+- A format such as JSON is given every element, in order. A list that it reads back is refused only if it's empty, and otherwise kept whole. The encoding itself is only tested.
 - Reading, converting, finding an extreme, reducing and `reversed` allocate nothing, so they don't copy a sequence that they could read or reuse.
 
 Where the proofs stop:

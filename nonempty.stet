@@ -25,8 +25,18 @@ pub NonEmpty<T: Copy + Owned> is StandIn {
   is_lossless = true
   rejection = "must have at least one element"
 
-  fn stand_in(self) -> List<T> { copy @items }
-  fn from_stand_in(take items: List<T>) -> NonEmpty<T>? { NonEmpty.from_list(items) }
+  fn stand_in(self) -> List<T> {
+    claim identical(result, @items)
+
+    copy @items
+  }
+
+  fn from_stand_in(take items: List<T>) -> NonEmpty<T>? {
+    claim (result is none) == (old items.size == 0)
+    claim if result is some(sequence) { identical(sequence.items, old items) }
+
+    NonEmpty.from_list(items)
+  }
 }
 
 // Makes a sequence from its first element and any others, as in `NonEmpty(1)` or

@@ -105,6 +105,7 @@ fn make_each_call<T: Ordered + Copy + Owned>(
   combine: fn(take T, T) -> T,
 ) {
   _ = (NonEmpty.from_list(sequence.into_list()), sequence.size(), sequence.tail())
+  _ = NonEmpty<T>.from_stand_in(sequence.stand_in())
   _ = (sequence.min(), sequence.max(), sequence.min_with(before), sequence.max_with(before))
   _ = (sequence.reduce(combine), sequence.into_reduced((take a, take b) => combine(a, b)))
   _ = (sequence.map(key), sequence.flat_map(item => NonEmpty(item, [key(item)])))
