@@ -1,5 +1,5 @@
 # nonempty
-Sequences that always hold at least one element, so that the head, the maximum and a reduction always have an answer. Use one for the errors behind a rejection, or for a series that must have a range. The elements can be of any type.
+Sequences that always hold at least one element, so that the head, the maximum and a reduction always have an answer. Use one for the errors behind a rejection, or for a series that must have a range. The elements can be of any type, though [a few calls ask more of them](#where-it-differs-from-a-list).
 
 Add it to a Stet program with `stet add PATH/TO/nonempty acme/nonempty`, using any scope in place of `acme`. It needs no grants.
 
@@ -46,10 +46,18 @@ demo/main.stet is a longer example, which validates a form and scales a chart.
 - **Elements can be changed in place,** as in `xs.head() = 5` or `xs.max_by(key).count += 1`.
 - **A comparison `before(a, b)` has to be false for a tie,** so write it with `<` or `>`.
 - **A function that you pass may fail or have effects.** It gets the calls that a list would make. At its first failure the call stops, and passes the failure on.
-- **A sequence compares and is saved as its list is.** JSON and the other formats refuse to read an empty one.
-- **It prints as its list does in a log,** even inside a failure. An ordinary string gets that same text, so there a `"` inside an element is `\x22`, a Char or a type's own text may be in double quotes, and a text or a record is cut off at 1,000 bytes. For exactly a list's string, write `"{xs.items}"`.
-- **NaNs are treated as in a list.** `min` and `max` return a NaN if there is one, and a sort puts them last. To get the range of a series with gaps, use `min_by(x => x)` and `max_by(x => x)`, which skip them.
-- **Costs are a list's,** since a sequence is one. The exception is `chunks_by`, which copies each run where a list lends it. Conversions take constant time. They, `concat`, `reversed`, the sorts and `into_reduced` reuse their input, and copy it first only if you use it again.
+- **A sequence compares, is logged and is saved as its list is,** apart from the differences below. JSON and the other formats refuse to read an empty one.
+- **NaNs are treated as in a list.** `min` and `max` return a NaN if there is one, and `sorted` and `sorted_by` put them last. To get the range of a series with gaps, use `min_by(x => x)` and `max_by(x => x)`, which skip them. `<` isn't a valid comparison among NaNs, so with one, `sorted_with` may leave even the other numbers out of order, and `min_with` and `max_with` may return it.
+- **Costs are a list's,** since a sequence is one. The exception is `chunks_by`, below. Conversions take constant time. They, `concat`, `reversed`, the sorts and `into_reduced` reuse their input, and copy it first only if you use it again.
+- **To reduce many texts to one, append to the result so far:** `reduce((take a, b) => { a += b; a })`, or use `items.join("")`. With `a + b` or `"{a}{b}"`, each step copies all the text so far, so 400,000 short words take about 25 seconds and not 2 ms.
+
+## Where it differs from a list
+In each case, `xs.items` or `xs.into_list()` gives you the list's behavior.
+- **`"{xs}"` writes the elements as a log does, which can lose text.** A text, a record or a case is cut off at 1,000 bytes. Quotes, backslashes and control characters are written like `\x22`. A Char, a float as large as 1e21 or a type's own text may be in double quotes.
+- **A sequence prints only if its element would by itself,** which rules out optionals, byte lists and Urls. The same goes for a group's key. A failure that holds such a sequence still compiles, but is logged by its name alone, with none of its fields.
+- **`chunks_by` copies each run,** where a list lends it. For texts of 500 bytes, that takes about 90 times as long.
+- **A sequence of borrows, such as Strs, can't be saved.** Nor can a `Group`.
+- **Values that must be finished can't be sorted or reduced.**
 
 ## What's proved
 - No call makes an empty sequence or an empty group, and none panics or runs forever, unless a function that you passed does or memory runs out.
@@ -76,5 +84,5 @@ Where the proofs stop:
 - Other element types: records, optionals, borrows, and values that can't be copied or must be finished.
 - Where a sort puts NaNs.
 - Which calls a function gets when it has effects or fails, and what's returned then. tests/callbacks.tests compares each operation that takes a function with a list's, and has it fail at each call in turn.
-- Comparing, printing, logging, changing an element in place, and saving as JSON or bytes. No other format is tried.
-- Time. On a million elements, test/large.stet allows each operation in the table four times as long as a list takes for the same job. Nothing checks that a sort reuses its input.
+- Comparing, printing, logging, changing an element in place, and encoding as JSON or bytes. No other format is tried. test/installed.sh checks that another project can print each public type.
+- Time. On a million elements, test/large.stet allows each operation in the table four times as long as a list takes for the same job. The elements are nearly always Ints, and for `chunks_by` the list's runs are copied too. Nothing checks that a sort reuses its input.

@@ -66,6 +66,12 @@ test "an ordinary string has the elements as a log writes them, unless it's give
   quote = NonEmpty(`"`)
   expect "{quote}" == `["\x22"]` and "{quote.items}" == `["\""]`
 
+  lines = NonEmpty("a\\b\n")
+  expect "{lines}" == `["a\x5cb\x0a"]` and "{lines.items}" == `["a\\b\n"]`
+
+  huge = NonEmpty(1e21)
+  expect "{huge}" == `["1e+21"]` and "{huge.items}" == "[1e+21]"
+
   letter = NonEmpty<Char>.new('a')
   expect "{letter}" == `["a"]` and "{letter.items}" == "['a']"
 
