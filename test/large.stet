@@ -1,4 +1,5 @@
 // Runs each operation on a million elements, and checks its answer and its time against a list's.
+// Then it checks that the time to move elements doesn't depend on how large they are.
 import nonempty { NonEmpty }
 
 const element_count = 1_000_000
@@ -228,6 +229,55 @@ fn compare_grouping() {
   }
 }
 
+data Row { number: Int, text: Text }
+data SlowerOnLargeElements { operation: Text, large_time: Duration, small_time: Duration }
+
+// Times one call on new rows, each ten of which share a number. The time leaves out making the
+// rows, and also freeing them, as long as the call's result holds them all.
+fn time_on_rows<R>(
+  row_count: Size,
+  text_size: Size,
+  call: fn(take NonEmpty<Row>) -> R,
+) -> (R, Duration) {
+  list = List.filled_by(row_count, index => Row { number: index / 10, text: "x".repeat(text_size) })
+  rows = NonEmpty.from_list(list) else panic("the list was just filled")
+  start = Clock.monotonic()
+  answer = call(rows)
+  (answer, Clock.monotonic() - start)
+}
+
+fn compare_element_sizes<R>(
+  operation: Str,
+  row_count: Size,
+  call: fn(take NonEmpty<Row>) -> R,
+  is_right: fn(R) -> Bool,
+) {
+  var small_time = 1h, large_time = 1h
+  for round in 1..=max_rounds {
+    (small_answer, small_round) = time_on_rows(row_count, 50, call)
+    (large_answer, large_round) = time_on_rows(row_count, 5_000, call)
+    if not is_right(small_answer) or not is_right(large_answer) { fail WrongAnswer { operation } }
+
+    small_time = min(small_time, small_round)
+    large_time = min(large_time, large_round)
+    if round >= min_rounds and large_time <= small_time * max_slowdown {
+      Console.print("{operation}: {large_time} on large rows, against {small_time} on small ones")
+      return
+    }
+  }
+
+  fail SlowerOnLargeElements { operation, large_time, small_time }
+}
+
+fn compare_moving() {
+  compare_element_sizes(
+    "chunks_by",
+    200_000,
+    (take rows) => rows.chunks_by(row => row.number),
+    runs => runs.size() == 20_000 and runs.items.all(run => run.size() == 10),
+  )
+}
+
 fn main() {
   compare_building()
   compare_reading()
@@ -235,4 +285,5 @@ fn main() {
   compare_reducing()
   compare_transforming()
   compare_grouping()
+  compare_moving()
 }

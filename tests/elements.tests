@@ -34,6 +34,28 @@ test "elements needn't be copyable" {
   expect ordered.into_reduced((a, b) => Voucher { cents: a.cents + b.cents }).cents == 600
 }
 
+test "elements that can't be copied are split into runs" {
+  runs = vouchers(NonEmpty(100, [100, 200, 100])).chunks_by(voucher => voucher.cents)
+  expect runs.items.map(run => run.items.map(voucher => voucher.cents))
+    == [[100, 100], [200], [100]]
+}
+
+test "a sequence that's used again is unchanged by a split" {
+  words = NonEmpty<Text>.new("ant", ["bee", "wasp", "fly"])
+  runs = words.chunks_by(word => word.size)
+  expect runs.items.map(run => run.items.join(" ")) == ["ant bee", "wasp", "fly"]
+  expect words.items == ["ant", "bee", "wasp", "fly"]
+}
+
+test "a split's key may borrow from the element, or read the sequence" {
+  words = NonEmpty<Text>.new("ant", ["ape", "bee", "ant"])
+  by_letter = words.chunks_by(word => word.first_bytes(1))
+  expect by_letter.items.map(run => run.items.join(" ")) == ["ant ape", "bee", "ant"]
+
+  by_head = words.chunks_by(word => word == words.head())
+  expect by_head.items.map(run => run.items.join(" ")) == ["ant", "ape bee", "ant"]
+}
+
 unique type Hold { seat: Int } must finish
 
 fn release(take hold: Hold) -> Int {
