@@ -174,3 +174,15 @@ pub fn reversed_works_in_place(take numbers: NonEmpty<Int>) -> NonEmpty<Int> {
 
   numbers.reversed()
 }
+
+// T isn't known to be copyable, so this only compiles if none of these calls copies an element.
+// They're all the calls that use up a sequence.
+pub fn rearranging_copies_no_element<T: Ordered>(
+  take first: NonEmpty<T>,
+  take second: NonEmpty<T>,
+  key: fn(T) -> Int,
+  before: fn(T, T) -> Bool,
+) -> List<T> {
+  ordered = first.concat(second).reversed().sorted().sorted_by(key).sorted_with(before)
+  ordered.chunks_by(key).into_reduced((take left, take right) => left.concat(right)).into_list()
+}

@@ -276,6 +276,18 @@ fn compare_moving() {
     (take rows) => rows.chunks_by(row => row.number),
     runs => runs.size() == 20_000 and runs.items.all(run => run.size() == 10),
   )
+
+  // These get fewer rows, since making large ones is slow.
+  compare_element_sizes(
+    "concat, reversed and the sorts",
+    20_000,
+    (take rows) => rows
+      .concat(NonEmpty(Row { number: -1, text: "" }))
+      .reversed()
+      .sorted_by(row => row.number)
+      .sorted_with((a, b) => a.number > b.number),
+    rows => rows.size() == 20_001 and rows.last().number == -1,
+  )
 }
 
 fn main() {
