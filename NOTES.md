@@ -1,7 +1,6 @@
 # Notes
 
 ## Open questions
-- SPEC.md asks for a list's cost, but `chunks_by` copies the elements so that each run is a sequence of its own, where a list lends slices. That's about 90 times as slow for texts of 500 bytes. Should it use up its input, as the sorts do, or return runs of borrows? The first still copies if the caller keeps the sequence, and the second changes the result's type.
 - SPEC.md says "any element type". Values that must be finished can't be sorted or reduced here, since a function that failed would drop them. A list's `sorted_by` refuses them too, but a list can also be sorted in place. Should a sequence have `sort`, `sort_by` and `sort_with` as well?
 - A list's groups can be saved, as a Map, but a `Group` can't. Should it be, and as a record or a pair? Saved files would then depend on the choice.
 
@@ -13,10 +12,12 @@
 5. Sorting loses nothing, and elements that tie stay in the order that I gave them.
 6. It doesn't matter how I bracket a concatenation, and reduce works from the left.
 7. Grouping puts each element in exactly one group, and no group is empty.
+8. Splitting into runs keeps every element in order, and no run is empty.
 
 ## Other rules
 - `group_by` lists the groups in the order in which their keys first appear, and each keeps its members in their order.
 - A group prints as `Group { key: "a", members: [1, 2] }`.
 - `map`, `flat_map`, `filter`, `group_by`, `min_by` and `max_by` call their function once for each element, in order. The sorts and `chunks_by` make the calls that a list's do, so `chunks_by` may ask for an element's key twice.
 - `reduce`, `into_reduced`, `min_with`, `max_with`, `sorted_with` and `chunks_by` don't call their function for a lone element.
+- If my function fails in a call that uses up a sequence, such as `sorted_by` or `chunks_by`, the sequence is dropped, unless I use it again and so passed a copy.
 - A comparison that isn't a valid order gives an unspecified order, but a sort still keeps every element.

@@ -48,16 +48,16 @@ demo/main.stet is a longer example, which validates a form and scales a chart.
 - **A function that you pass may fail or have effects.** It gets the calls that a list would make. At its first failure the call stops, and passes the failure on.
 - **A sequence compares, is logged and is saved as its list is,** apart from the differences below. JSON and the other formats refuse to read an empty one.
 - **NaNs are treated as in a list.** `min` and `max` return a NaN if there is one, and `sorted` and `sorted_by` put them last. To get the range of a series with gaps, use `min_by(x => x)` and `max_by(x => x)`, which skip them. `<` isn't a valid comparison among NaNs, so with one, `sorted_with` may leave even the other numbers out of order, and `min_with` and `max_with` may return it.
-- **Costs are a list's,** since a sequence is one. The exception is `chunks_by`, below. Conversions take constant time. They, `concat`, `reversed`, the sorts and `into_reduced` reuse their input, and copy it first only if you use it again.
+- **Costs are a list's,** since a sequence is one. Conversions take constant time. They, `concat`, `reversed`, the sorts, `chunks_by` and `into_reduced` use up their input, and copy it first only if you use it again.
 - **To reduce many texts to one, append to the result so far:** `reduce((take a, b) => { a += b; a })`, or use `items.join("")`. With `a + b` or `"{a}{b}"`, each step copies all the text so far, so 400,000 short words take about 25 seconds and not 2 ms.
 
 ## Where it differs from a list
 In each case, `xs.items` or `xs.into_list()` gives you the list's behavior.
 - **`"{xs}"` writes the elements as a log does, which can lose text.** A text, a record or a case is cut off at 1,000 bytes. Quotes, backslashes and control characters are written like `\x22`. A Char, a float as large as 1e21 or a type's own text may be in double quotes.
 - **A sequence prints only if its element would by itself,** which rules out optionals, byte lists and Urls. The same goes for a group's key. A failure that holds such a sequence still compiles, but is logged by its name alone, with none of its fields.
-- **`chunks_by` copies each run,** where a list lends it. For texts of 500 bytes, that takes about 90 times as long.
+- **`chunks_by` moves each run into a sequence of its own,** where a list lends it. That takes one allocation for each run, but the memory that an element owns, such as a text's, isn't touched.
 - **A sequence of borrows, such as Strs, can't be saved.** Nor can a `Group`.
-- **Values that must be finished can't be sorted or reduced.**
+- **Values that must be finished can't be sorted, reduced or split into runs.**
 
 ## What's proved
 - No call makes an empty sequence or an empty group, and none panics or runs forever, unless a function that you passed does or memory runs out.
@@ -67,6 +67,7 @@ In each case, `xs.items` or `xs.into_list()` gives you the list's behavior.
 - `reduce` and `into_reduced` combine the elements from the left.
 - A sort keeps every element, and puts them in order. It keeps ties as they were. Order and ties need a valid comparison, and no NaNs.
 - `group_by` has one group for each key that occurs, which holds just the elements with that key, in their order. The groups are in the order in which their keys first appear.
+- The runs from `chunks_by` hold every element, in order.
 - A format such as JSON is given every element, in order. A list that it reads back is refused only if it's empty, and otherwise kept whole. The encoding itself is only tested.
 - Reading, converting, finding an extreme, reducing and `reversed` allocate nothing, so they don't copy a sequence that they could read or reuse.
 
@@ -78,6 +79,7 @@ Where the proofs stop:
 
 ## What's checked as your program is built or runs
 - The compiler refuses code outside the package that could empty `items`. test/misuse.sh tries the ways to do that, from another project.
+- A call that uses up a sequence accepts elements that can't be copied, so the compiler wouldn't let it copy one.
 - That a sequence has an element is part of its type. Wherever your build can't prove that for your own types and functions, it's checked at run time.
 
 ## What's only tested
@@ -85,4 +87,4 @@ Where the proofs stop:
 - Where a sort puts NaNs.
 - Which calls a function gets when it has effects or fails, and what's returned then. tests/callbacks.tests compares each operation that takes a function with a list's, and has it fail at each call in turn.
 - Comparing, printing, logging, changing an element in place, and encoding as JSON or bytes. No other format is tried. test/installed.sh checks that another project can print each public type.
-- Time. On a million elements, test/large.stet allows each operation in the table four times as long as a list takes for the same job. The elements are nearly always Ints, and for `chunks_by` the list's runs are copied too. Nothing checks that a sort reuses its input.
+- Time. On a million elements, test/large.stet allows each operation in the table four times as long as a list takes for the same job. The elements are nearly always Ints, and for `chunks_by` the list's runs are copied too. It also allows `chunks_by`, `concat`, `reversed`, `sorted_by` and `sorted_with` four times as long on rows of 5,000 bytes as on rows of 50.

@@ -347,16 +347,82 @@ pub fn NonEmpty.group_by<T: Copy, K: Key + Copy, E>(
   groups
 }
 
-// Splits copies of the elements into runs of neighbors that have equal keys.
-pub fn NonEmpty.chunks_by<T: Copy, K: Equal, E>(
-  self,
+// Splits the elements into runs of neighbors that have equal keys. None is copied unless the caller
+// uses the original again.
+pub fn NonEmpty.chunks_by<T, K: Equal, E>(
+  take self,
   key: fn(T) -> K fails E,
 ) -> NonEmpty<NonEmpty<T>> fails E {
   claim if succeeds {
-    identical(result.items.map(run => run.items), @items.chunks_by(key))
+    identical(result.items.map(run => run.items), (old @items).chunks_by(key))
   }
 
-  NonEmpty { items: @items.chunks_by(key).map(run => NonEmpty { items: run.list() }) }
+  // A key may borrow from its element, so every run is found before any is moved.
+  starts = @find_run_starts(key)
+
+  // Runs are taken from the end, so that each element is moved only once.
+  var rest = @into_list()
+  var runs = List<NonEmpty<T>>()
+  runs.reserve_exact(starts.size)
+  for at, start in reverse starts {
+    invariant identical(rest, (old @items)[..starts.get(at) else old @items.size])
+    invariant identical(
+      runs.map(run => run.items).reversed(),
+      (old @items)[rest.size..].chunks_by(key),
+    )
+
+    spec unsplit = (old @items)[start..]
+    spec size = rest.size - start
+    prove is_run((old @items).map(key), start, rest.size)
+    prove identical(unsplit.map(key), (old @items).map(key)[start..])
+    prove identical(unsplit.chunks_by(key), [unsplit[..size]] + unsplit[size..].chunks_by(key))
+    prove identical(unsplit[size..], (old @items)[rest.size..])
+    runs.push(NonEmpty { items: rest.split_off(start) })
+  }
+
+  runs.reverse()
+  NonEmpty { items: runs }
+}
+
+// Returns the index at which each run starts. It makes the calls that a list's `chunks_by` does.
+// That isn't used, since its runs are only known to add up to the whole if the key has no effects.
+fn NonEmpty.find_run_starts<T: Any, K: Equal, E>(self, key: fn(T) -> K fails E) -> List<Int>
+    fails E {
+  claim if succeeds { result.size > 0 and result[0] == 0 }
+  claim if succeeds {
+    every start in result { 0 <= start < @items.size }
+  }
+
+  claim if succeeds {
+    every at in 1..result.size { result[at - 1] < result[at] }
+  }
+
+  claim if succeeds {
+    every at, start in result {
+      is_run(@items.map(key), start, result.get(at + 1) else @items.size)
+    }
+  }
+
+  var starts: List<Int> = [0], start = 0
+  for index in 1..@items.size {
+    invariant every at in 1..starts.size { is_run(@items.map(key), starts[at - 1], starts[at]) }
+    invariant starts.last() == start
+    invariant is_run(@items.map(key)[..index], start, index)
+
+    if key(@items[index]) != key(@items[start]) {
+      start = index
+      starts.push(start)
+    }
+  }
+
+  starts
+}
+
+// Whether the keys that equal the one at `start` go on up to `end`, and no further.
+spec fn is_run<K: Exact + Equal>(keys: [K], start: Int, end: Int) -> Bool {
+  0 <= start < end <= keys.size
+    and (every index in start + 1..end { keys[index] == keys[start] })
+    and (end == keys.size or keys[end] != keys[start])
 }
 
 // What it means to reduce from the left: the last element is combined with all that precedes it.

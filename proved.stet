@@ -76,6 +76,13 @@ pub fn sorting_by_key_is_stable(numbers: NonEmpty<Int>, key: fn(Int) -> Int) -> 
   numbers.sorted_by(key)
 }
 
+pub fn splitting_loses_nothing(numbers: NonEmpty<Int>, key: fn(Int) -> Int) -> List<List<Int>> {
+  claim result.flat_map(run => run) == numbers.items
+  claim every run in result { run.size > 0 }
+
+  numbers.chunks_by(key).items.map(run => run.items)
+}
+
 // A generic call is proved for the types that this package gives it. Ints that tie are identical,
 // so they can't show which of them was chosen, or whether a sort is stable. Floats can, since 0.0
 // ties with -0.0, and they also have NaNs. Texts own memory, and are compared byte by byte.

@@ -1,6 +1,6 @@
 #!/bin/sh
-# Adds the package to a new project, and checks that its values can be printed there. A .tests file
-# can't do this, since Stet prints a record by its parts only until its package is installed.
+# Adds the package to a new project, and checks what a .tests file here can't. Stet prints a record
+# by its parts only until its package is installed, and proves a guard again for a user's functions.
 set -eu
 
 package=$PWD
@@ -43,3 +43,21 @@ if [ "$logged" != "$expected" ]; then
   echo "A failure that holds groups should be logged in full, but the log has: $logged"
   exit 1
 fi
+
+# A split that left a guard for some keys would stop this program from building.
+cat > strict.stet <<'END'
+must not panic
+
+import acme/nonempty { NonEmpty }
+
+fn main() {
+  numbers = NonEmpty(1, [Env.args().size])
+  runs = numbers.chunks_by(number => {
+    Log.line("asked about {number}")
+    number > Random.below(2)
+  })
+
+  Log.line("{runs}")
+}
+END
+stet prove strict.stet || { echo "A program that must not panic can't split by any key."; exit 1; }

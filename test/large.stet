@@ -281,8 +281,7 @@ fn compare_moving() {
   compare_element_sizes(
     "concat, reversed and the sorts",
     20_000,
-    (take rows) => rows
-      .concat(NonEmpty(Row { number: -1, text: "" }))
+    (take rows) => rows.concat(NonEmpty(Row { number: -1, text: "" }))
       .reversed()
       .sorted_by(row => row.number)
       .sorted_with((a, b) => a.number > b.number),
