@@ -226,6 +226,24 @@ test "a sort puts NaNs last, and keeps them and the zeros in order" (readings: N
   }
 }
 
+test "sorting in place puts a NaN last, and leaves a lone element" {
+  var readings = NonEmpty(2.0, [0.0 / 0.0, 1.0])
+  readings.sort()
+  expect readings.size() == 3 and readings.items[..2] == [1.0, 2.0] and readings.last().is_nan()
+
+  var lone = NonEmpty(7)
+  lone.sort()
+  expect lone.items == [7]
+}
+
+data Unlucky {}
+
+test "a sort in place that fails leaves the sequence as it was" {
+  var numbers = NonEmpty(5, [4, 7, 1])
+  expect numbers.sort_by(number => if number == 7 { fail Unlucky {} } else { number }) fails Unlucky {}
+  expect numbers.items == [5, 4, 7, 1]
+}
+
 test "groups are in the order in which their keys first appear" {
   groups = NonEmpty("pear", ["fig", "plum", "apple", "yam"]).group_by(word => word.size)
   expect groups.map(group => group.key).items == [4, 3, 5]

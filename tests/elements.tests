@@ -74,3 +74,35 @@ test "elements may be ones that must be finished" {
 
   expect released == [3, 2, 1]
 }
+
+unique type NamedHold { seat: Int, name: Text } must finish
+
+fn four_holds() -> NonEmpty<NamedHold> {
+  var holds = NonEmpty(NamedHold { seat: 2, name: "Ann" })
+  holds.push(NamedHold { seat: 1, name: "Bo" })
+  holds.push(NamedHold { seat: 2, name: "Cy" })
+  holds.push(NamedHold { seat: 1, name: "Di" })
+  holds
+}
+
+fn release_all(take holds: NonEmpty<NamedHold>) -> List<Text> {
+  var names = List<Text>()
+  for hold in take holds.into_list() {
+    NamedHold { seat: _, name } = take hold
+    names.push(name)
+  }
+
+  names
+}
+
+test "values that must be finished are sorted in place by a key" {
+  var holds = four_holds()
+  holds.sort_by(hold => hold.seat)
+  expect release_all(holds) == ["Bo", "Di", "Ann", "Cy"]
+}
+
+test "values that must be finished are sorted in place by a comparison" {
+  var holds = four_holds()
+  holds.sort_with((a, b) => a.seat > b.seat)
+  expect release_all(holds) == ["Ann", "Cy", "Bo", "Di"]
+}
