@@ -236,6 +236,25 @@ test "sorting in place puts a NaN last, and leaves a lone element" {
   expect lone.items == [7]
 }
 
+// This asks of T just what a list's `sort` does.
+fn sort_any<T: Any + Ordered>(edit sequence: NonEmpty<T>) { sequence.sort() }
+
+fn bits_of(floats: NonEmpty<F64>) -> NonEmpty<u64> { floats.map(x => x.bits()) }
+
+test "a sort in place gives the order of its counterpart" (readings: NonEmpty<Reading>) {
+  for repeats in [1, 30] {
+    floats = NonEmpty(readings, List.filled(repeats - 1, readings))
+      .flat_map(part => part.map(Reading.value))
+    var plain = copy floats, by_key = copy floats, by_comparison = copy floats
+    sort_any(edit plain)
+    by_key.sort_by(x => -x)
+    by_comparison.sort_with((a, b) => a > b)
+    expect bits_of(plain) == bits_of(floats.sorted())
+    expect bits_of(by_key) == bits_of(floats.sorted_by(x => -x))
+    expect bits_of(by_comparison) == bits_of(floats.sorted_with((a, b) => a > b))
+  }
+}
+
 data Unlucky {}
 
 test "a sort in place that fails leaves the sequence as it was" {
