@@ -1,7 +1,6 @@
 # Notes
 
 ## Open questions
-- SPEC.md says "any element type". Values that must be finished can't be sorted or reduced here, since a function that failed would drop them. A list's `sorted_by` refuses them too, but a list can also be sorted in place. Should a sequence have `sort`, `sort_by` and `sort_with` as well?
 - A list's groups can be saved, as a Map, but a `Group` can't. Should it be, and as a record or a pair? Saved files would then depend on the choice.
 
 ## Rules that must always hold
@@ -13,11 +12,12 @@
 6. It doesn't matter how I bracket a concatenation, and reduce works from the left.
 7. Grouping puts each element in exactly one group, and no group is empty.
 8. Splitting into runs keeps every element in order, and no run is empty.
+9. Sorting in place never loses or repeats an element, even when my function fails partway.
 
 ## Other rules
 - `group_by` lists the groups in the order in which their keys first appear, and each keeps its members in their order.
 - A group prints as `Group { key: "a", members: [1, 2] }`.
 - `map`, `flat_map`, `filter`, `group_by`, `min_by` and `max_by` call their function once for each element, in order. The sorts and `chunks_by` make the calls that a list's do, so `chunks_by` may ask for an element's key twice.
-- `reduce`, `into_reduced`, `min_with`, `max_with`, `sorted_with` and `chunks_by` don't call their function for a lone element.
+- `reduce`, `into_reduced`, `min_with`, `max_with`, `sort_with`, `sorted_with` and `chunks_by` don't call their function for a lone element.
 - If my function fails in a call that uses up a sequence, such as `sorted_by` or `chunks_by`, the sequence is dropped, unless I use it again and so passed a copy.
 - A comparison that isn't a valid order gives an unspecified order, but a sort still keeps every element.

@@ -36,6 +36,7 @@ demo/main.stet is a longer example, which validates a form and scales a chart.
 | Reduce from the left | `reduce(combine)`, or `into_reduced(combine)` if elements can't be copied | an element |
 | Transform | `map(f)`, `flat_map(f)`, `reversed()` | a NonEmpty |
 | Sort, stably | `sorted()`, `sorted_by(key)`, `sorted_with(before)` | a NonEmpty |
+| Sort in place, into the same order | `sort()`, `sort_by(key)`, `sort_with(before)` | nothing |
 | Concatenate | `concat(other)` | a NonEmpty |
 | Grow in place | `push(item)`, `append(list)` | nothing |
 | Group | `group_by(key)` | a NonEmpty of `Group { key, members }`, whose members are a NonEmpty |
@@ -45,10 +46,10 @@ demo/main.stet is a longer example, which validates a form and scales a chart.
 - **For anything else, use `items`,** which is the list itself, read-only: `for x in xs.items`, `xs.items[2]`, `xs.items.sum()`. A call that could empty it, such as `xs.items.pop()`, doesn't compile.
 - **Elements can be changed in place,** as in `xs.head() = 5` or `xs.max_by(key).count += 1`.
 - **A comparison `before(a, b)` has to be false for a tie,** so write it with `<` or `>`.
-- **A function that you pass may fail or have effects.** It gets the calls that a list would make. At its first failure the call stops, and passes the failure on.
+- **A function that you pass may fail or have effects.** It gets the calls that a list would make. At its first failure the call stops, and passes the failure on. A sort in place then leaves the sequence as it was.
 - **A sequence compares, is logged and is saved as its list is,** apart from the differences below. JSON and the other formats refuse to read an empty one.
-- **NaNs are treated as in a list.** `min` and `max` return a NaN if there is one, and `sorted` and `sorted_by` put them last. To get the range of a series with gaps, use `min_by(x => x)` and `max_by(x => x)`, which skip them. `<` isn't a valid comparison among NaNs, so with one, `sorted_with` may leave even the other numbers out of order, and `min_with` and `max_with` may return it.
-- **Costs are a list's,** since a sequence is one. Conversions take constant time. They, `concat`, `reversed`, the sorts, `chunks_by` and `into_reduced` use up their input, and copy it first only if you use it again.
+- **NaNs are treated as in a list.** `min` and `max` return a NaN if there is one, and `sort`, `sort_by`, `sorted` and `sorted_by` put them last. To get the range of a series with gaps, use `min_by(x => x)` and `max_by(x => x)`, which skip them. `<` isn't a valid comparison among NaNs, so with one, `sort_with` and `sorted_with` may leave even the other numbers out of order, and `min_with` and `max_with` may return it.
+- **Costs are a list's,** since a sequence is one. Conversions take constant time. They, `concat`, `reversed`, `sorted`, `sorted_by`, `sorted_with`, `chunks_by` and `into_reduced` use up their input, and copy it first only if you use it again.
 - **To reduce many texts to one, append to the result so far:** `reduce((take a, b) => { a += b; a })`, or use `items.join("")`. With `a + b` or `"{a}{b}"`, each step copies all the text so far, so 400,000 short words take about 25 seconds and not 2 ms.
 
 ## Where it differs from a list
@@ -57,7 +58,7 @@ In each case, `xs.items` or `xs.into_list()` gives you the list's behavior.
 - **A sequence prints only if its element would by itself,** which rules out optionals, byte lists and Urls. The same goes for a group's key. A failure that holds such a sequence still compiles, but is logged by its name alone, with none of its fields.
 - **`chunks_by` moves each run into a sequence of its own,** where a list lends it. That takes one allocation for each run, but the memory that an element owns, such as a text's, isn't touched.
 - **A sequence of borrows, such as Strs, can't be saved.** Nor can a `Group`.
-- **Values that must be finished can't be sorted, reduced or split into runs.**
+- **Values that must be finished can't be reduced or split into runs.** As in a list, they're sorted in place, by `sort_by` or `sort_with`.
 
 ## What's proved
 - No call makes an empty sequence or an empty group, and none panics or runs forever, unless a function that you passed does or memory runs out.
@@ -66,6 +67,7 @@ In each case, `xs.items` or `xs.into_list()` gives you the list's behavior.
 - Given a valid comparison, `min_with` and `max_with` return an element that no other lies beyond, and the first of any that tie.
 - `reduce` and `into_reduced` combine the elements from the left.
 - A sort keeps every element, and puts them in order. It keeps ties as they were. Order and ties need a valid comparison, and no NaNs.
+- A sort in place never loses or repeats an element, even if your function fails. When `sort_by` fails, nothing has moved.
 - `group_by` has one group for each key that occurs, which holds just the elements with that key, in their order. The groups are in the order in which their keys first appear.
 - The runs from `chunks_by` hold every element, in order.
 - A format such as JSON is given every element, in order. A list that it reads back is refused only if it's empty, and otherwise kept whole. The encoding itself is only tested.
@@ -73,7 +75,7 @@ In each case, `xs.items` or `xs.into_list()` gives you the list's behavior.
 
 Where the proofs stop:
 - They're checked for Int elements and keys. The calls' own claims, in nonempty.stet, are also checked for texts and, apart from `group_by`'s, for floats. The laws in proved.stet, which include associativity and the stability of `sorted_by`, are nearly all for Ints alone.
-- Those about results are for any function that you pass, provided that it has no effects and doesn't fail.
+- Those about results are for any function that you pass, provided that it has no effects and doesn't fail. The one about a sort in place also covers a function that fails, for Ints alone.
 - Those about allocating are for Ints and a simple function, and say nothing about time.
 - They assume the claims of Stet's own lists and Maps.
 
@@ -85,6 +87,6 @@ Where the proofs stop:
 ## What's only tested
 - Other element types: records, optionals, borrows, and values that can't be copied or must be finished.
 - Where a sort puts NaNs.
-- Which calls a function gets when it has effects or fails, and what's returned then. tests/callbacks.tests compares each operation that takes a function with a list's, and has it fail at each call in turn.
+- Which calls a function gets when it has effects or fails, and what's returned then. tests/callbacks.tests and tests/sorting.tests compare each operation that takes a function with a list's, and have it fail at each call in turn. That includes that nothing has moved when `sort_with` fails.
 - Comparing, printing, logging, changing an element in place, and encoding as JSON or bytes. No other format is tried. test/installed.sh checks that another project can print each public type.
 - Time. On a million elements, test/large.stet allows each operation in the table four times as long as a list takes for the same job. The elements are nearly always Ints, and for `chunks_by` the list's runs are copied too. It also allows `chunks_by`, `concat`, `reversed`, `sorted_by` and `sorted_with` four times as long on rows of 5,000 bytes as on rows of 50.

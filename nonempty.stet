@@ -230,8 +230,8 @@ pub fn NonEmpty.flat_map<T: Any, U, E>(self, f: fn(T) -> NonEmpty<U> fails E) ->
   NonEmpty { items: @items.flat_map(item => f(item).into_list()) }
 }
 
-// Returns the elements from last to first. Like the sorts below, it works in place unless the
-// caller uses the original again.
+// Returns the elements from last to first. Like `sorted` and its variants, it works in place unless
+// the caller uses the original again.
 pub fn NonEmpty.reversed<T: Any>(take self) -> NonEmpty<T> {
   claim identical(result.items, (old @items).reversed())
 
@@ -248,7 +248,7 @@ pub fn NonEmpty.sorted<T: Ordered>(take self) -> NonEmpty<T> {
     result.items.sorted((a, b) => a < b) and keeps_ties(result.items, old @items, (a, b) => a < b)
   }
 
-  @items.sort()
+  @sort()
   self
 }
 
@@ -260,7 +260,7 @@ pub fn NonEmpty.sorted_by<T, K: Ordered, E>(take self, key: fn(T) -> K fails E) 
     result.items.sorted((a, b) => key(a) < key(b))
   }
 
-  @items.sort_by(key)
+  @sort_by(key)
   self
 }
 
@@ -273,8 +273,41 @@ pub fn NonEmpty.sorted_with<T, E>(take self, before: fn(T, T) -> Bool fails E) -
     result.items.sorted(before) and keeps_ties(result.items, old @items, before)
   }
 
-  @items.sort_with(before)
+  @sort_with(before)
   self
+}
+
+// Sorts in place, into the order that `sorted` gives.
+pub fn NonEmpty.sort<T: Any + Ordered>(edit self) {
+  claim is_permutation(@items, old @items)
+  claim if every item in old @items { item == item } {
+    @items.sorted((a, b) => a < b) and keeps_ties(@items, old @items, (a, b) => a < b)
+  }
+
+  @items.sort()
+}
+
+// Sorts in place, into the order that `sorted_by` gives. If `key` fails, the elements stay as they
+// were, so this suits those that must be finished.
+pub fn NonEmpty.sort_by<T: Any, K: Ordered, E>(edit self, key: fn(T) -> K fails E) fails E {
+  claim is_permutation(@items, old @items)
+  claim if fails { identical(@items, old @items) }
+  claim if succeeds and every item in old @items { key(item) == key(item) } {
+    @items.sorted((a, b) => key(a) < key(b))
+  }
+
+  @items.sort_by(key)
+}
+
+// Sorts in place, into the order that `sorted_with` gives. If `before` fails, the elements stay as
+// they were.
+pub fn NonEmpty.sort_with<T: Any, E>(edit self, before: fn(T, T) -> Bool fails E) fails E {
+  claim is_permutation(@items, old @items)
+  claim if succeeds and is_strict_weak_order(old @items, before) {
+    @items.sorted(before) and keeps_ties(@items, old @items, before)
+  }
+
+  @items.sort_with(before)
 }
 
 // The elements that share a key.

@@ -259,7 +259,12 @@ data Unlucky {}
 
 test "a sort in place that fails leaves the sequence as it was" {
   var numbers = NonEmpty(5, [4, 7, 1])
-  expect numbers.sort_by(number => if number == 7 { fail Unlucky {} } else { number }) fails Unlucky {}
+  expect numbers.sort_by(number => if number == 7 {
+    fail Unlucky {}
+  } else {
+    number
+  }) fails Unlucky {}
+
   expect numbers.items == [5, 4, 7, 1]
 }
 

@@ -76,6 +76,37 @@ pub fn sorting_by_key_is_stable(numbers: NonEmpty<Int>, key: fn(Int) -> Int) -> 
   numbers.sorted_by(key)
 }
 
+pub fn sorting_in_place_by_key_is_stable(edit numbers: NonEmpty<Int>, key: fn(Int) -> Int) {
+  claim keeps_ties(numbers.items, old numbers.items, (a, b) => key(a) < key(b))
+
+  numbers.sort_by(key)
+}
+
+pub data Refused {}
+
+// These give the sorts a function that may fail at any call, so that their claims cover that too.
+pub fn a_key_that_fails_loses_nothing(
+  edit numbers: NonEmpty<Int>,
+  key: fn(Int) -> Int fails Refused,
+) fails Refused {
+  claim every number: Int {
+    numbers.items.count(n => n == number) == (old numbers.items).count(n => n == number)
+  }
+
+  numbers.sort_by(key)
+}
+
+pub fn a_comparison_that_fails_loses_nothing(
+  edit numbers: NonEmpty<Int>,
+  before: fn(Int, Int) -> Bool fails Refused,
+) fails Refused {
+  claim every number: Int {
+    numbers.items.count(n => n == number) == (old numbers.items).count(n => n == number)
+  }
+
+  numbers.sort_with(before)
+}
+
 pub fn splitting_loses_nothing(numbers: NonEmpty<Int>, key: fn(Int) -> Int) -> List<List<Int>> {
   claim result.flat_map(run => run) == numbers.items
   claim every run in result { run.size > 0 }

@@ -206,6 +206,26 @@ fn compare_transforming() {
   )
 }
 
+fn compare_sorting_in_place() {
+  compare(
+    "sort, sort_by and sort_with",
+    numbers => {
+      var sorted = numbers
+      sorted.sort()
+      sorted.sort_by(n => n % 998)
+      sorted.sort_with(has_lower_key)
+      sorted.into_list()
+    },
+    list => {
+      var sorted = list
+      sorted.sort()
+      sorted.sort_by(n => n % 998)
+      sorted.sort_with(has_lower_key)
+      sorted
+    },
+  )
+}
+
 type Divisor = Int where it > 0
 
 fn compare_grouping() {
@@ -295,6 +315,7 @@ fn main() {
   compare_extremes()
   compare_reducing()
   compare_transforming()
+  compare_sorting_in_place()
   compare_grouping()
   compare_moving()
 }

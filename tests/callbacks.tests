@@ -1,5 +1,6 @@
 // A function that's passed in may have effects or fail, and then it matters which calls it gets.
 // The proofs don't cover that, so these record the calls of every operation that takes a function.
+// The sorts in place are in sorting.tests.
 import nonempty { NonEmpty }
 
 type Operation =

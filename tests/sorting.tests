@@ -23,19 +23,15 @@ fn Clerk.seat_of(edit self, hold: Hold) -> Int {
 }
 
 // These two ask the same of T, so a sequence has to accept every element type that a list does.
-fn sort_list<T: Any, E>(sort: Sort, edit list: List<T>, key: fn(T) -> Int fails E)
-    fails E {
+fn sort_list<T: Any, E>(sort: Sort, edit list: List<T>, key: fn(T) -> Int fails E) fails E {
   match sort {
     :sort_by => list.sort_by(key)
     :sort_with => list.sort_with((a, b) => key(a) < key(b))
   }
 }
 
-fn sort_sequence<T: Any, E>(
-  sort: Sort,
-  edit sequence: NonEmpty<T>,
-  key: fn(T) -> Int fails E,
-) fails E {
+fn sort_sequence<T: Any, E>(sort: Sort, edit sequence: NonEmpty<T>, key: fn(T) -> Int fails E)
+    fails E {
   match sort {
     :sort_by => sequence.sort_by(key)
     :sort_with => sequence.sort_with((a, b) => key(a) < key(b))
@@ -45,7 +41,10 @@ fn sort_sequence<T: Any, E>(
 // Each hold is named for its position.
 fn holds_for(seats: NonEmpty<Seat>) -> NonEmpty<Hold> {
   var holds = NonEmpty(Hold { seat: seats.head(), name: "0" })
-  for index in 1..seats.size() { holds.push(Hold { seat: seats.items[index], name: "{index}" }) }
+  for index in 1..seats.size() {
+    holds.push(Hold { seat: seats.items[index], name: "{index}" })
+  }
+
   holds
 }
 
