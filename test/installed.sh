@@ -11,7 +11,8 @@ head -n 1 "$package/package.stet" > package.stet
 stet add "$package" acme/nonempty
 
 # A type that can't be printed hides every field of a failure that holds it, with no warning. So
-# each public type has to be printable when what it holds is.
+# each public type has to be printable when what it holds is. It has to be saved too, as a list's
+# results can be.
 types=$(sed -nE 's/^pub (unique )?(type|data) ([A-Za-z0-9]+(<[^>]*>)?).*/\3/p' "$package/nonempty.stet" \
   | sed -E 's/([<,]) *[A-Z][^,>]*/\1Text/g')
 [ -n "$types" ] || { echo "No public types were found."; exit 1; }
@@ -23,6 +24,18 @@ import acme/nonempty
 pub fn log(value: nonempty.$type) { Log.line("got {value}") }
 END
   stet check user.stet || { echo "A user can't print a $type."; exit 1; }
+
+  cat > user.stet <<END
+import acme/nonempty
+import bytes { Bytes }
+import json { Json }
+
+pub data Saved is Json, Bytes { value: nonempty.$type }
+
+pub fn through_json(saved: Saved) -> Saved? { json.try_decode<Saved>(json.encode(saved)) }
+pub fn through_bytes(saved: Saved) -> Saved? { bytes.try_decode<Saved>(bytes.encode(saved)) }
+END
+  stet check user.stet || { echo "A user can't save a $type."; exit 1; }
 done
 
 cat > signup.stet <<'END'
@@ -61,3 +74,9 @@ fn main() {
 }
 END
 stet prove strict.stet || { echo "A program that must not panic can't split by any key."; exit 1; }
+
+# These tests make their own sequences, so they can also run where the package is installed.
+for name in elements saved_groups; do
+  sed 's|^import nonempty|import acme/nonempty|' "$package/tests/$name.tests" > "$name.tests"
+  stet test "$name.tests"
+done

@@ -25,3 +25,52 @@ test "a group with no members is refused, and so is a sequence of no groups" {
   message = "{json.decode<Groups<Int, Int>>(saved)}" catch problem { "{problem}" }
   expect message.contains("must have at least one element")
 }
+
+// A group has to be written just as this is. Unlike a group, it may have no members.
+type Pairs<K, T> = List<(K, List<T>)>
+
+// Returns the groups that these pairs stand for, or none if that would leave anything empty.
+fn groups_of<K: Copy, T: Copy>(pairs: Pairs<K, T>) -> Groups<K, T>? {
+  var groups = List<Group<K, T>>()
+  for (key, members) in pairs {
+    groups.push(Group { key, members: try NonEmpty.from_list(members) })
+  }
+
+  NonEmpty.from_list(groups)
+}
+
+fn check_saved_as_pairs<K: Equal + Copy + Owned + Json + Bytes<bytes.Anywhere>>(
+  pairs: Pairs<K, Text>,
+) {
+  expected = groups_of(pairs)
+  expect json.try_decode<Groups<K, Text>>(json.encode(pairs)) == expected
+  expect bytes.try_decode<Groups<K, Text>>(bytes.encode(pairs)) == expected
+  if expected is some(groups) {
+    expect json.encode(groups) == json.encode(pairs) and bytes.encode(groups) == bytes.encode(pairs)
+  }
+}
+
+data Place is Json, Bytes { row: Int, name: Text }
+type Shape is Json, Bytes = dot | line(Int)
+
+test "pairs are read as groups unless something is empty, and are written back the same" (
+  pairs: Pairs<Int, Text>,
+) {
+  check_saved_as_pairs(pairs)
+}
+
+test "a group is saved as a pair whatever its key" (
+  keys: (Text, u8, Bool, Char, Int?, List<u8>, Place, Shape),
+  members: List<Text>,
+) {
+  (text, byte, flag, letter, optional, blob, place, shape) = keys
+  check_saved_as_pairs([(text, members)])
+  check_saved_as_pairs([(byte, members)])
+  check_saved_as_pairs([(flag, members)])
+  check_saved_as_pairs([(letter, members)])
+  check_saved_as_pairs([(optional, members)])
+  check_saved_as_pairs([(blob, members)])
+  check_saved_as_pairs([(place, members)])
+  check_saved_as_pairs([(shape, members)])
+  check_saved_as_pairs([(keys, members)])
+}
