@@ -1,7 +1,7 @@
 # Notes
 
 ## Open questions
-- A list's groups can be saved, as a Map, but a `Group` can't. Should it be, and as a record or a pair? Saved files would then depend on the choice.
+- A group is to be saved "whatever the key's type", but one whose key is a borrow, such as a Str, can't be, just as a sequence of Strs can't. A list's groups can. The key has to be made a Text first (README.md). Is that acceptable? A stand-in can't hold a borrow, so the cure is to write each format's reader and writer for a sequence by hand. Stet then refuses to build any program that has accepted a saved sequence until its author vouches for the old data.
 
 ## Rules that must always hold
 1. I can never get hold of an empty sequence, whatever I call and whatever the functions that I pass do. That matters more than printing just as a list does.
@@ -13,6 +13,7 @@
 7. Grouping puts each element in exactly one group, and no group is empty.
 8. Splitting into runs keeps every element in order, and no run is empty.
 9. Sorting in place never loses or repeats an element, even when my function fails partway.
+10. Saved groups come back as they were, and nothing that I load gives me an empty group.
 
 ## Other rules
 - `group_by` lists the groups in the order in which their keys first appear, and each keeps its members in their order.

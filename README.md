@@ -48,6 +48,7 @@ demo/main.stet is a longer example, which validates a form and scales a chart.
 - **A comparison `before(a, b)` has to be false for a tie,** so write it with `<` or `>`.
 - **A function that you pass may fail or have effects.** It gets the calls that a list would make. At its first failure the call stops, and passes the failure on. A sort in place then leaves the sequence as it was.
 - **A sequence compares, is logged and is saved as its list is,** apart from the differences below. JSON and the other formats refuse to read an empty one.
+- **A group is saved as a pair of its key and its members,** as in `[[1,[3,1]],[0,[2]]]`. That goes for a text key too, where JSON would write a list's groups as an object. A group with no members is refused.
 - **NaNs are treated as in a list.** `min` and `max` return a NaN if there is one, and `sort`, `sort_by`, `sorted` and `sorted_by` put them last. To get the range of a series with gaps, use `min_by(x => x)` and `max_by(x => x)`, which skip them. `<` isn't a valid comparison among NaNs, so with one, `sort_with` and `sorted_with` may leave even the other numbers out of order, and `min_with` and `max_with` may return it.
 - **Costs are a list's,** since a sequence is one. Conversions take constant time. They, `concat`, `reversed`, `sorted`, `sorted_by`, `sorted_with`, `chunks_by` and `into_reduced` use up their input, and copy it first only if you use it again.
 - **To reduce many texts to one, append to the result so far:** `reduce((take a, b) => { a += b; a })`, or use `items.join("")`. With `a + b` or `"{a}{b}"`, each step copies all the text so far, so 400,000 short words take about 25 seconds and not 2 ms.
@@ -57,7 +58,7 @@ In each case, `xs.items` or `xs.into_list()` gives you the list's behavior.
 - **`"{xs}"` writes the elements as a log does, which can lose text.** A text, a record or a case is cut off at 1,000 bytes. Quotes, backslashes and control characters are written like `\x22`. A Char, a float as large as 1e21 or a type's own text may be in double quotes.
 - **A sequence prints only if its element would by itself,** which rules out optionals, byte lists and Urls. The same goes for a group's key. A failure that holds such a sequence still compiles, but is logged by its name alone, with none of its fields.
 - **`chunks_by` moves each run into a sequence of its own,** where a list lends it. That takes one allocation for each run, but the memory that an element owns, such as a text's, isn't touched.
-- **A sequence of borrows, such as Strs, can't be saved.** Nor can a `Group`.
+- **A sequence of borrows, such as Strs, can't be saved.** Nor can a group whose key is one, so have the key return a Text, as in `group_by(word => Text(word.first_bytes(1)))`.
 - **Values that must be finished can't be reduced or split into runs.** As in a list, they're sorted in place, by `sort_by` or `sort_with`.
 
 ## What's proved
@@ -71,6 +72,7 @@ In each case, `xs.items` or `xs.into_list()` gives you the list's behavior.
 - `group_by` has one group for each key that occurs, which holds just the elements with that key, in their order. The groups are in the order in which their keys first appear.
 - The runs from `chunks_by` hold every element, in order.
 - A format such as JSON is given every element, in order. A list that it reads back is refused only if it's empty, and otherwise kept whole. The encoding itself is only tested.
+- A format is given a group's key and all its members, and what it reads back is kept whole. Groups of Ints or of texts that are saved as bytes come back equal. For JSON that's only tested.
 - Reading, converting, finding an extreme, reducing and `reversed` allocate nothing, so they don't copy a sequence that they could read or reuse.
 
 Where the proofs stop:
@@ -88,5 +90,5 @@ Where the proofs stop:
 - Other element types: records, optionals, borrows, and values that can't be copied or must be finished.
 - Where a sort puts NaNs.
 - Which calls a function gets when it has effects or fails, and what's returned then. tests/callbacks.tests and tests/sorting.tests compare each operation that takes a function with a list's, and have it fail at each call in turn. That includes that nothing has moved when `sort_with` fails.
-- Comparing, printing, logging, changing an element in place, and encoding as JSON or bytes. No other format is tried. test/installed.sh checks that another project can print each public type.
+- Comparing, printing, logging, changing an element in place, and encoding as JSON or bytes. No other format is tried. test/installed.sh checks that another project can print and save each public type.
 - Time. On a million elements, test/large.stet allows each operation in the table four times as long as a list takes for the same job. The elements are nearly always Ints, and for `chunks_by` the list's runs are copied too. It also allows `chunks_by`, `concat`, `reversed`, `sorted_by` and `sorted_with` four times as long on rows of 5,000 bytes as on rows of 50.

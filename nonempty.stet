@@ -321,6 +321,24 @@ Group<K: Shown, T: Shown> is Shown {
   }
 }
 
+// Every format writes a group as a pair of its key and its members, which refuse to be read empty.
+pub Group<K: Copy + Owned, T: Copy + Owned> is StandIn {
+  is_lossless = true
+
+  fn stand_in(self) -> (K, NonEmpty<T>) {
+    claim identical(result.0, @key) and identical(result.1, @members)
+
+    (@key, @members)
+  }
+
+  fn from_stand_in(take pair: (K, NonEmpty<T>)) -> Group<K, T>? {
+    claim result is some(group) and identical((group.key, group.members), old pair)
+
+    (key, members) = take pair
+    Group { key, members }
+  }
+}
+
 // Gathers copies of the elements into one group for each key. The groups are in the order in which
 // their keys first appear, and each keeps its members in their order.
 pub fn NonEmpty.group_by<T: Copy, K: Key + Copy, E>(

@@ -1,5 +1,6 @@
 // Laws about several calls. This file is only here for its proofs, and users can't import it.
-import ./nonempty { NonEmpty }
+import bytes
+import ./nonempty { Group, NonEmpty }
 
 pub proof fn a_list_comes_back_as_it_was(list: List<Int>) {
   require list.size > 0
@@ -114,6 +115,15 @@ pub fn splitting_loses_nothing(numbers: NonEmpty<Int>, key: fn(Int) -> Int) -> L
   numbers.chunks_by(key).items.map(run => run.items)
 }
 
+// JSON is only tested, since Stet's law for it doesn't cover one stand-in inside another.
+pub proof fn saved_groups_come_back_as_they_were(
+  by_number: NonEmpty<Group<Int, Int>>,
+  by_text: NonEmpty<Group<Text, Text>>,
+) {
+  claim bytes.try_decode<NonEmpty<Group<Int, Int>>>(bytes.encode(by_number)) == by_number
+  claim bytes.try_decode<NonEmpty<Group<Text, Text>>>(bytes.encode(by_text)) == by_text
+}
+
 // A generic call is proved for the types that this package gives it. Ints that tie are identical,
 // so they can't show which of them was chosen, or whether a sort is stable. Floats can, since 0.0
 // ties with -0.0, and they also have NaNs. Texts own memory, and are compared byte by byte.
@@ -133,7 +143,9 @@ pub fn claims_hold_for_texts(
   combine: fn(take Text, Text) -> Text,
 ) {
   make_each_call(texts, key, before, combine)
-  _ = texts.group_by(key)  // A float can't be a group's key.
+
+  // A float can't be a group's key.
+  _ = Group<Text, Text>.from_stand_in(texts.group_by(key).head().stand_in())
 }
 
 fn make_each_call<T: Ordered + Copy + Owned>(
