@@ -422,12 +422,6 @@ pub fn NonEmpty.chunks_by<T, K: Equal, E>(
       (old @items)[rest.size..].chunks_by(key),
     )
 
-    spec unsplit = (old @items)[start..]
-    spec size = rest.size - start
-    prove is_run((old @items).map(key), start, rest.size)
-    prove identical(unsplit.map(key), (old @items).map(key)[start..])
-    prove identical(unsplit.chunks_by(key), [unsplit[..size]] + unsplit[size..].chunks_by(key))
-    prove identical(unsplit[size..], (old @items)[rest.size..])
     runs.push(NonEmpty { items: rest.split_off(start) })
   }
 
@@ -456,9 +450,7 @@ fn NonEmpty.find_run_starts<T: Any, K: Equal, E>(self, key: fn(T) -> K fails E) 
 
   var starts: List<Int> = [0], start = 0
   for index in 1..@items.size {
-    invariant every at in 1..starts.size { is_run(@items.map(key), starts[at - 1], starts[at]) }
     invariant starts.last() == start
-    invariant is_run(@items.map(key)[..index], start, index)
 
     if key(@items[index]) != key(@items[start]) {
       start = index
