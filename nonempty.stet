@@ -290,8 +290,7 @@ pub fn NonEmpty.sort<T: Any + Ordered>(edit self) {
 // Sorts in place, into the order that `sorted_by` gives. If `key` fails, the elements stay as they
 // were, so this suits those that must be finished.
 pub fn NonEmpty.sort_by<T: Any, K: Ordered, E>(edit self, key: fn(T) -> K fails E) fails E {
-  claim is_permutation(@items, old @items)
-  claim if fails { identical(@items, old @items) }
+  claim if succeeds { is_permutation(@items, old @items) } else { identical(@items, old @items) }
   claim if succeeds and every item in old @items { key(item) == key(item) } {
     @items.sorted((a, b) => key(a) < key(b))
   }
