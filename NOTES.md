@@ -1,7 +1,7 @@
 # Notes
 
 ## Open questions
-- A group is to be saved "whatever the key's type", but one whose key is a borrow, such as a Str, can't be, just as a sequence of Strs can't. A list's groups can. The key has to be made a Text first (README.md). Is that acceptable? A stand-in can't hold a borrow, so the cure is to write each format's reader and writer for a sequence by hand. Stet then refuses to build any program that has accepted a saved sequence until its author vouches for the old data.
+- Combining verdicts "onto a running one" is taken to mean that the running verdict is given first, so that new problems go at the end. Given last, its problems are moved at every step, just as when a sequence is concatenated onto the end of a new one, and the loop takes quadratic time. Is that acceptable? The cure is to keep a rejection's problems in something other than a sequence, and then they couldn't be read as one without using the verdict up or copying them.
 
 ## Rules that must always hold
 1. I can never get hold of an empty sequence, whatever I call and whatever the functions that I pass do. That matters more than printing just as a list does.
@@ -14,6 +14,8 @@
 8. Splitting into runs keeps every element in order, and no run is empty.
 9. Sorting in place never loses or repeats an element, even when my function fails partway.
 10. Saved groups come back as they were, and nothing that I load gives me an empty group.
+11. When I combine fields or check every element, it passes only if every part did. Otherwise I get every part's problems, each once and in order, however I bracket the parts.
+12. I can never get hold of a rejection with no problem, whatever I call or load.
 
 ## Other rules
 - `group_by` lists the groups in the order in which their keys first appear, and each keeps its members in their order.
@@ -22,3 +24,9 @@
 - `reduce`, `into_reduced`, `min_with`, `max_with`, `sort_with`, `sorted_with` and `chunks_by` don't call their function for a lone element.
 - If my function fails in a call that uses up a sequence, such as `sorted_by` or `chunks_by`, the sequence is dropped, unless I use it again and so passed a copy.
 - A comparison that isn't a valid order gives an unspecified order, but a sort still keeps every element.
+- After a rejection, neither the function that builds a value from fields nor a further step is called. Relabelling calls its function once for each problem, in order, and never for a verdict that passed.
+- Checking every element calls the check once for each, in order, even after a rejection. The check reads the element, as `map`'s function does, so the sequence or list isn't used up.
+- Only attempting turns a failure into a problem. Any other call stops at a failure and passes it on, and the problems that it had found are dropped.
+- No value or problem is copied unless I use its verdict again.
+- A verdict is saved in JSON as `{"passed":4}` or `{"rejected":["a","b"]}`, and a value that's none as `{"passed":null}`. An object with neither member, or with any second member, is refused.
+- A verdict prints as `passed(4)` or `rejected(["a", "b"])`, and the failure from asking a rejected one for its value as `Rejection { problems: ["a", "b"] }`.
