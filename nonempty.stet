@@ -3,6 +3,8 @@
 
 pub module
 
+part verdict
+
 must not panic
 must terminate
 
