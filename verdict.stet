@@ -34,3 +34,41 @@ pub fn Verdict.into_value<T, P: Owned>(take self) -> T fails Rejection<P> {
     :rejected(problems) => fail Rejection { problems }
   }
 }
+
+// Transforms the value if the verdict passed. Otherwise `f` isn't called, and the problems stay.
+pub fn Verdict.map<T, P, U, E>(take self, f: fn(take T) -> U fails E) -> Verdict<U, P> fails E {
+  match take self {
+    :passed(value) => :passed(f(value))
+    :rejected(problems) => :rejected(problems)
+  }
+}
+
+// Gives the value to a further check if the verdict passed, and returns that check's verdict.
+// Otherwise `check` isn't called, and the problems stay.
+pub fn Verdict.and_then<T, P, U, E>(
+  take self,
+  check: fn(take T) -> Verdict<U, P> fails E,
+) -> Verdict<U, P> fails E {
+  match take self {
+    :passed(value) => check(value)
+    :rejected(problems) => :rejected(problems)
+  }
+}
+
+// Transforms each problem in order, as when adding a row number. A passed verdict stays as it is.
+pub fn Verdict.map_problems<T, P, Q, E>(take self, f: fn(take P) -> Q fails E) -> Verdict<T, Q>
+    fails E {
+  match take self {
+    :passed(value) => :passed(value)
+    :rejected(problems) => :rejected(problems.into_mapped(f))
+  }
+}
+
+// Like `map`, but hands each element over to `f`.
+fn NonEmpty.into_mapped<T, U, E>(take self, f: fn(take T) -> U fails E) -> NonEmpty<U> fails E {
+  var mapped = List<U>()
+  mapped.reserve_exact(@items.size)
+  for item in take @into_list() { mapped.push(f(item)) }
+
+  NonEmpty { items: mapped }
+}
