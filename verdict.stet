@@ -72,3 +72,76 @@ fn NonEmpty.into_mapped<T, U, E>(take self, f: fn(take T) -> U fails E) -> NonEm
 
   NonEmpty { items: mapped }
 }
+
+// Combines two fields. If both passed, `build` makes the value from theirs. Otherwise it isn't
+// called, and the result has all their problems, in the order that the verdicts are given.
+//
+// To combine verdicts in a loop, give the running one first, so that its problems stay in place.
+pub fn Verdict.combine2<T, P, V1, V2, E>(
+  take first: Verdict<V1, P>,
+  take second: Verdict<V2, P>,
+  build: fn(take V1, take V2) -> T fails E,
+) -> Verdict<T, P> fails E {
+  match take (first, second) {
+    (:passed(a), :passed(b)) => :passed(build(a, b))
+    (:passed(_), :rejected(problems)) => :rejected(problems)
+    (:rejected(problems), :passed(_)) => :rejected(problems)
+    (:rejected(earlier), :rejected(later)) => :rejected(earlier.concat(later))
+  }
+}
+
+// Like `combine2`, for three fields.
+pub fn Verdict.combine3<T, P, V1, V2, V3, E>(
+  take first: Verdict<V1, P>,
+  take second: Verdict<V2, P>,
+  take third: Verdict<V3, P>,
+  build: fn(take V1, take V2, take V3) -> T fails E,
+) -> Verdict<T, P> fails E {
+  Verdict.combine2(first.paired(second), third, (pair, c) => { build(take pair.0, take pair.1, c) })
+}
+
+// Like `combine2`, for four fields.
+pub fn Verdict.combine4<T, P, V1, V2, V3, V4, E>(
+  take first: Verdict<V1, P>,
+  take second: Verdict<V2, P>,
+  take third: Verdict<V3, P>,
+  take fourth: Verdict<V4, P>,
+  build: fn(take V1, take V2, take V3, take V4) -> T fails E,
+) -> Verdict<T, P> fails E {
+  Verdict.combine3(first.paired(second), third, fourth, (pair, c, d) => {
+    build(take pair.0, take pair.1, c, d)
+  })
+}
+
+// Like `combine2`, for five fields.
+pub fn Verdict.combine5<T, P, V1, V2, V3, V4, V5, E>(
+  take first: Verdict<V1, P>,
+  take second: Verdict<V2, P>,
+  take third: Verdict<V3, P>,
+  take fourth: Verdict<V4, P>,
+  take fifth: Verdict<V5, P>,
+  build: fn(take V1, take V2, take V3, take V4, take V5) -> T fails E,
+) -> Verdict<T, P> fails E {
+  Verdict.combine4(first.paired(second), third, fourth, fifth, (pair, c, d, e) => {
+    build(take pair.0, take pair.1, c, d, e)
+  })
+}
+
+// Like `combine2`, for six fields. A longer form is combined from parts.
+pub fn Verdict.combine6<T, P, V1, V2, V3, V4, V5, V6, E>(
+  take first: Verdict<V1, P>,
+  take second: Verdict<V2, P>,
+  take third: Verdict<V3, P>,
+  take fourth: Verdict<V4, P>,
+  take fifth: Verdict<V5, P>,
+  take sixth: Verdict<V6, P>,
+  build: fn(take V1, take V2, take V3, take V4, take V5, take V6) -> T fails E,
+) -> Verdict<T, P> fails E {
+  Verdict.combine5(first.paired(second), third, fourth, fifth, sixth, (pair, c, d, e, f) => {
+    build(take pair.0, take pair.1, c, d, e, f)
+  })
+}
+
+fn Verdict.paired<T, P, U>(take self, take other: Verdict<U, P>) -> Verdict<(T, U), P> {
+  Verdict.combine2(self, other, (a, b) => (a, b))
+}

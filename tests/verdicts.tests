@@ -154,3 +154,95 @@ test "a verdict that's used again is unchanged" {
 
   expect passed == :passed("a") and rejected == Verdict.reject("b")
 }
+
+// Combines two to six fields by the call for that many. Each call of `build` is given the values.
+fn combined<E>(
+  fields: [Checked<Int>],
+  build: fn(take List<Int>) -> List<Int> fails E,
+) -> Checked<List<Int>> fails E {
+  match fields {
+    [u, v] => Verdict.combine2(u, v, (a, b) => build([a, b]))
+    [u, v, w] => Verdict.combine3(u, v, w, (a, b, c) => build([a, b, c]))
+    [u, v, w, x] => Verdict.combine4(u, v, w, x, (a, b, c, d) => build([a, b, c, d]))
+    [u, v, w, x, y] => Verdict.combine5(u, v, w, x, y, (a, b, c, d, e) => build([a, b, c, d, e]))
+    [u, v, w, x, y, z] => {
+      Verdict.combine6(u, v, w, x, y, z, (a, b, c, d, e, f) => build([a, b, c, d, e, f]))
+    }
+    else => panic("there are two to six fields")
+  }
+}
+
+test "fields pass only if all did, and otherwise give every problem in order" {
+  // Each field passes, has a problem that the others may have too, or has two of its own.
+  problems: List<List<Text>> = List.filled_by(each(2..=6), at => match each(0..3) {
+    0 => []
+    1 => ["same"]
+    else => ["first of {at}", "second of {at}"]
+  })
+
+  values = List.filled_by(problems.size, at => at * 10)
+  fields = List.filled_by(problems.size, at => Verdict.pass_unless(values[at], problems[at]))
+  var calls = 0
+  verdict = combined(fields, given => {
+    calls += 1
+    given
+  })
+
+  if problems.all(list => list.is_empty()) {
+    expect verdict == :passed(values) and calls == 1
+  } else {
+    expect problems_in(verdict) == problems.flatten() and calls == 0
+  }
+}
+
+test "a failure in building the value is passed on" {
+  fields = List.filled(each(2..=6), Checked<Int>.passed(4))
+  expect combined(fields, values => values.map(look_up)) fails DatabaseDown {}
+}
+
+test "six values of six types reach the function that builds, though one can't be copied" {
+  verdict = Verdict.combine6(
+    Checked<Int>.passed(1),
+    Checked<Text>.passed("two"),
+    Checked<Bool>.passed(true),
+    Checked<F64>.passed(4.5),
+    Checked<List<Int>>.passed([5]),
+    Checked<Voucher>.passed(Voucher { cents: 6 }),
+    (a, b, c, d, e, f) => (a, b, c, d, e, f),
+  )
+
+  (number, text, flag, float, list, voucher) = verdict.into_value()
+  expect number == 1 and text == "two" and flag and float == 4.5 and list == [5]
+  expect voucher.cents == 6
+}
+
+test "six fields give the same problems at once as in two parts" {
+  first = Checked<Int>.passed(1)
+  second = Checked<Text>.reject("a")
+  third = Checked<Bool>.passed(true)
+  fourth = Checked<F64>.passed(4.5)
+  fifth = Checked<Voucher>.passed(Voucher { cents: 5 })
+  sixth = Checked<List<Int>>.rejected(NonEmpty("b", ["a"]))
+  verdict = if each(true, false) {
+    Verdict.combine6(first, second, third, fourth, fifth, sixth, (_, _, _, _, _, _) => 0)
+  } else {
+    Verdict.combine2(
+      Verdict.combine3(first, second, third, (_, _, _) => 0),
+      Verdict.combine3(fourth, fifth, sixth, (_, _, _) => 0),
+      (_, _) => 0,
+    )
+  }
+
+  expect problems_in(verdict) == ["a", "b", "a"]
+}
+
+test "problems that can't be copied are combined" {
+  verdict = Verdict.combine3(
+    Verdict<Int, Voucher>.reject(Voucher { cents: 1 }),
+    Verdict<Int, Voucher>.passed(2),
+    Verdict<Int, Voucher>.reject(Voucher { cents: 3 }),
+    (a, b, c) => a + b + c,
+  )
+
+  expect problems_in(verdict.map_problems(voucher => voucher.cents)) == [1, 3]
+}
