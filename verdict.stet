@@ -145,3 +145,31 @@ pub fn Verdict.combine6<T, P, V1, V2, V3, V4, V5, V6, E>(
 fn Verdict.paired<T, P, U>(take self, take other: Verdict<U, P>) -> Verdict<(T, U), P> {
   Verdict.combine2(self, other, (a, b) => (a, b))
 }
+
+// Calls `check` with each element of an ordinary list and its position, in order, even after a
+// rejection. The result has all the values, of which there may be none, or else all the problems.
+pub fn Verdict.check_each<T, P, Item: Any, E>(
+  items: [Item],
+  check: fn(Item, Int) -> Verdict<T, P> fails E,
+) -> Verdict<List<T>, P> fails E {
+  var values = List<T>(), problems = List<P>()
+  for position, item in items {
+    match take check(item, position) {
+      :passed(value) => if problems.is_empty() { values.push(value) }
+      :rejected(found) => problems.append(found.into_list())
+    }
+  }
+
+  Verdict.pass_unless(values, problems)
+}
+
+// Like `Verdict.check_each`, but passes with a non-empty sequence of the values.
+pub fn NonEmpty.check_each<T: Any, U, P, E>(
+  self,
+  check: fn(T, Int) -> Verdict<U, P> fails E,
+) -> Verdict<NonEmpty<U>, P> fails E {
+  match take Verdict.check_each(@items, check) {
+    :passed(values) => :passed(NonEmpty { items: values })
+    :rejected(problems) => :rejected(problems)
+  }
+}

@@ -172,14 +172,17 @@ fn combined<E>(
   }
 }
 
-test "fields pass only if all did, and otherwise give every problem in order" {
-  // Each field passes, has a problem that the others may have too, or has two of its own.
-  problems: List<List<Text>> = List.filled_by(each(2..=6), at => match each(0..3) {
+// Tries each of no problem, one that other parts may have too, and two of this part's own.
+fn some_problems(part: Int) -> List<Text> {
+  match each(0..3) {
     0 => []
     1 => ["same"]
-    else => ["first of {at}", "second of {at}"]
-  })
+    else => ["first of {part}", "second of {part}"]
+  }
+}
 
+test "fields pass only if all did, and otherwise give every problem in order" {
+  problems = List.filled_by(each(2..=6), some_problems)
   values = List.filled_by(problems.size, at => at * 10)
   fields = List.filled_by(problems.size, at => Verdict.pass_unless(values[at], problems[at]))
   var calls = 0
@@ -245,4 +248,87 @@ test "problems that can't be copied are combined" {
   )
 
   expect problems_in(verdict.map_problems(voucher => voucher.cents)) == [1, 3]
+}
+
+test "each element is checked by attempting to read a number" {
+  numbers =
+    NonEmpty("4", ["-3", "9"]).check_each((text, _) => Verdict.attempt(() => read_number(text)))
+  expect numbers == :passed(NonEmpty(4, [-3, 9])) and numbers.into_value().max() == 9
+
+  lone = NonEmpty("x").check_each((text, _) => Verdict.attempt(() => read_number(text)))
+  expect problems_in(lone) == [NotANumber { text: "x" }]
+}
+
+test "an empty list passes with an empty list, and the check isn't called" {
+  var calls = 0
+  verdict = Verdict.check_each(List<Text>(), (text, _) => {
+    calls += 1
+    Verdict.attempt(() => read_number(text))
+  })
+
+  expect verdict == :passed([]) and calls == 0
+}
+
+// Tries each of the call for an ordinary list and the one for a sequence.
+fn checked_either_way<Item: Copy, E>(
+  items: NonEmpty<Item>,
+  check: fn(Item, Int) -> Checked<Int> fails E,
+) -> Checked<List<Int>> fails E {
+  if each(true, false) {
+    Verdict.check_each(items.items, check)
+  } else {
+    items.check_each(check).map(values => values.into_list())
+  }
+}
+
+test "every element is checked once and in order, and all the values or problems are kept" {
+  // Each element is the problems that its check finds.
+  rows: NonEmpty<List<Text>> = try NonEmpty.from_list(List.filled_by(each(1..=4), some_problems))
+  var calls = List<(List<Text>, Int)>()
+  verdict = checked_either_way(rows, (row, position) => {
+    calls.push((row, position))
+    Verdict.pass_unless(position * 10, row)
+  })
+
+  expect calls == List.filled_by(rows.size(), at => (rows.items[at], at))
+  if rows.items.all(row => row.is_empty()) {
+    expect verdict == :passed(List.filled_by(rows.size(), at => at * 10))
+  } else {
+    expect problems_in(verdict) == rows.items.flatten()
+  }
+}
+
+test "a check's failure is passed on, even after a rejection, and no more is checked" {
+  var checked = List<Int>()
+  expect checked_either_way(NonEmpty(1, [2, 3, 4]), (number, _) => {
+    checked.push(number)
+    if number == 3 { fail DatabaseDown {} }
+    if number == 1 { Verdict.reject("is 1") } else { :passed(number) }
+  }) fails DatabaseDown {}
+
+  expect checked == [1, 2, 3]
+}
+
+test "checking needn't copy an element, a value or a problem" {
+  wallet = NonEmpty(1, [2, 3]).map(cents => Voucher { cents })
+  doubled = wallet.check_each((voucher, _) => {
+    Verdict.pass_unless(Voucher { cents: voucher.cents * 2 }, List<Voucher>())
+  })
+
+  expect doubled.into_value().items.map(voucher => voucher.cents) == [2, 4, 6]
+
+  refused = wallet.check_each((_, cents) => Verdict<Voucher, Voucher>.reject(Voucher { cents }))
+  expect problems_in(refused.map_problems(voucher => voucher.cents)) == [0, 1, 2]
+}
+
+fn trimmed(line: Str) -> Verdict<Str, Str> {
+  if line.is_blank() { Verdict.reject(line) } else { :passed(line.trim()) }
+}
+
+test "values and problems may borrow from the elements" {
+  lines = NonEmpty<Text>.new(" a", ["b "])
+  expect lines.check_each((line, _) => trimmed(line)) == :passed(NonEmpty("a", ["b"]))
+
+  gaps: List<Text> = [" ", "a", ""]
+  expect problems_in(Verdict.check_each(gaps, (line, _) => trimmed(line))) == [" ", ""]
 }
