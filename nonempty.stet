@@ -5,6 +5,9 @@ pub module
 
 part verdict
 
+import bytes { Bytes }
+import json { Json }
+
 must not panic
 must terminate
 

@@ -6,6 +6,23 @@ part of nonempty
 // which. Its calls use it up, so no value or problem is copied unless the caller uses it again.
 pub type Verdict<T, P> = passed(T) | rejected(NonEmpty<P>)
 
+// Stet doesn't print an installed package's variant by its parts if it holds a collection.
+Verdict<T: Shown, P: Shown> is Shown {
+  fn text(self) -> LogLine {
+    match self {
+      :passed(value) => {
+        quoted: LogLine = "{value}"  // At the start of a line, even a plain word is quoted.
+        "passed({quoted})"
+      }
+      :rejected(problems) => "rejected({problems})"
+    }
+  }
+}
+
+// A verdict is saved as any variant is, and its sequence of problems refuses to be read empty.
+Verdict<T: Json, P: Json + Copy + Owned> is Json
+Verdict<T: Bytes<For>, P: Bytes<For> + Copy + Owned> is Bytes
+
 // Makes a verdict that's rejected with one problem.
 pub fn Verdict.reject(take problem: P) -> Verdict<T, P> { :rejected(NonEmpty(problem)) }
 
@@ -26,6 +43,14 @@ pub fn Verdict.attempt(f: fn() -> T fails P) -> Verdict<T, P> {
 
 // The failure from asking a rejected verdict for its value.
 pub data Rejection<P> { problems: NonEmpty<P> }
+
+// Without this, another project would log the failure by its name alone.
+Rejection<P: Shown> is Shown {
+  fn text(self) -> LogLine { "Rejection \{ problems: {@problems} }" }
+}
+
+Rejection<P: Json + Copy + Owned> is Json
+Rejection<P: Bytes<For> + Copy + Owned> is Bytes
 
 // Returns the value if the verdict passed, and otherwise fails with all its problems.
 pub fn Verdict.into_value<T, P: Owned>(take self) -> T fails Rejection<P> {

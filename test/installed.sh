@@ -13,7 +13,8 @@ stet add "$package" acme/nonempty
 # A type that can't be printed hides every field of a failure that holds it, with no warning. So
 # each public type has to be printable when what it holds is. It has to be saved too, as a list's
 # results can be.
-types=$(sed -nE 's/^pub (unique )?(type|data) ([A-Za-z0-9]+(<[^>]*>)?).*/\3/p' "$package/nonempty.stet" \
+types=$(sed -nE 's/^pub (unique )?(type|data) ([A-Za-z0-9]+(<[^>]*>)?).*/\3/p' \
+  "$package/nonempty.stet" "$package/verdict.stet" \
   | sed -E 's/([<,]) *[A-Z][^,>]*/\1Text/g')
 [ -n "$types" ] || { echo "No public types were found."; exit 1; }
 
@@ -76,7 +77,7 @@ END
 stet prove strict.stet || { echo "A program that must not panic can't split by any key."; exit 1; }
 
 # These tests make their own sequences, so they can also run where the package is installed.
-for name in elements saved_groups; do
+for name in elements saved_groups verdicts verdict_formats; do
   sed 's|^import nonempty|import acme/nonempty|' "$package/tests/$name.tests" > "$name.tests"
   stet test "$name.tests"
 done

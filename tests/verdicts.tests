@@ -60,7 +60,11 @@ test "an attempt calls its function once, and catches each type of failure" {
   expect (problems.head() is DatabaseDown(_)) == (text == "0")
 }
 
-test "asking for the value gives it, or one failure with every problem" (problems: NonEmpty<Text>) {
+test "asking for the value gives it, or one failure with every problem" (
+  head: Text,
+  tail: List<Text>,
+) {
+  problems = NonEmpty(head, tail)
   expect Checked<Int>.passed(4).into_value() == 4
   expect Checked<Int>.rejected(problems).into_value() fails Rejection { problems }
 }
@@ -73,8 +77,10 @@ test "a passed value is transformed, or given to a further check" {
 }
 
 test "after a rejection no further step is called, and the problems stay" (
-  problems: NonEmpty<Text>,
+  head: Text,
+  tail: List<Text>,
 ) {
+  problems = NonEmpty(head, tail)
   rejected = Checked<Int>.rejected(problems)
   var calls = 0
   expect rejected.map(_ => {
