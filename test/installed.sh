@@ -58,6 +58,21 @@ if [ "$logged" != "$expected" ]; then
   exit 1
 fi
 
+cat > asking.stet <<'END'
+import acme/nonempty { NonEmpty, Verdict }
+
+fn main() {
+  _ = Verdict<Int, Text>.rejected(NonEmpty("name is missing", ["age is under 18"])).into_value()
+}
+END
+
+expected='error: Rejection { problems: ["name is missing", "age is under 18"] }'
+logged=$(stet run asking.stet 2>&1 | grep '^error:' || true)
+if [ "$logged" != "$expected" ]; then
+  echo "A rejection that ends a program should be logged in full, but the log has: $logged"
+  exit 1
+fi
+
 # A split that left a guard for some keys would stop this program from building.
 cat > strict.stet <<'END'
 must not panic
@@ -76,8 +91,34 @@ fn main() {
 END
 stet prove strict.stet || { echo "A program that must not panic can't split by any key."; exit 1; }
 
+# The same goes for the calls that make a sequence from what a user's function returns.
+cat > strict.stet <<'END'
+must not panic
+
+import acme/nonempty { NonEmpty, Verdict }
+
+data DatabaseDown {}
+
+fn look_up(number: Int) -> Int {
+  Log.line("asked about {number}")
+  if Random.below(9) == 0 { fail DatabaseDown {} }
+  Random.below(2)
+}
+
+fn main() {
+  rows = NonEmpty(1, [Env.args().size]).check_each((number, row) => {
+    if look_up(number) == 0 { Verdict<Int, Int>.reject(row) } else { :passed(number) }
+  })
+
+  attempted = Verdict.attempt(() => look_up(0)).map_problems(_ => 0)
+  both = Verdict.combine2(rows.map_problems(look_up), attempted, (numbers, _) => numbers.max())
+  Log.line("{both.into_value()}")
+}
+END
+stet prove strict.stet || { echo "A program that must not panic can't use any check."; exit 1; }
+
 # These tests make their own sequences, so they can also run where the package is installed.
-for name in elements saved_groups verdicts verdict_formats; do
+for name in elements saved_groups signup verdicts verdict_formats; do
   sed 's|^import nonempty|import acme/nonempty|' "$package/tests/$name.tests" > "$name.tests"
   stet test "$name.tests"
 done

@@ -1,6 +1,6 @@
 #!/bin/sh
-# Adds the package to a new project, and checks that no way of emptying a sequence compiles there.
-# A .tests file can't do this, since it has to compile.
+# Adds the package to a new project, and checks that no way of emptying a sequence, or of making a
+# rejection with no problem, compiles there. A .tests file can't do this, since it has to compile.
 set -eu
 
 package=$PWD
@@ -13,7 +13,7 @@ stet add "$package" acme/nonempty
 # Checks a program that has the given statement, and leaves the compiler's report in report.txt.
 check() {
   cat > user.stet <<END
-import acme/nonempty { NonEmpty }
+import acme/nonempty { NonEmpty, Rejection, Verdict }
 
 pub fn drain(edit list: List<Int>) { list.clear() }
 
@@ -71,3 +71,11 @@ refused arg-count 'xs = NonEmpty()'
 refused type-mismatch 'xs = NonEmpty.from_list(list)'
 refused type-mismatch 'xs = xs.filter(n => n > 0)'
 refused type-mismatch 'xs = xs.flat_map(_ => list)'
+
+# Making a rejection with no problem, or emptying one.
+rejected='var verdict = Verdict<Int, Int>.rejected(xs); if edit verdict is :rejected(problems)'
+allowed "$rejected { problems.push(1) }; _ = verdict.into_value() catch _ { 0 }"
+allowed 'xs = Rejection<Int> { problems: xs }.problems'
+refused private-field "$rejected { problems.items.clear() }"
+refused type-mismatch '_ = Verdict<Int, Int>.rejected(list)'
+refused type-mismatch '_ = Rejection<Int> { problems: list }'
