@@ -1,6 +1,6 @@
 // Runs each operation on a million elements, and checks its answer and its time against a list's.
 // Then it checks that the time to move elements doesn't depend on how large they are.
-import nonempty { NonEmpty }
+import nonempty { NonEmpty, Verdict }
 
 const element_count = 1_000_000
 
@@ -249,6 +249,111 @@ fn compare_grouping() {
   }
 }
 
+fn check_even(number: Int) -> Verdict<Int, Int> {
+  if number % 2 == 1 { Verdict.reject(number) } else { :passed(number) }
+}
+
+// The calls on verdicts are set against this loop, which is what a user would write without them.
+fn checked_by_hand(list: [Int], check: fn(Int) -> Verdict<Int, Int>) -> Verdict<List<Int>, Int> {
+  var values = List<Int>(), problems = List<Int>()
+  for number in list {
+    match check(number) {
+      :passed(value) => values.push(value)
+      :rejected(found) => problems.extend(found.items)
+    }
+  }
+
+  Verdict.pass_unless(values, problems)
+}
+
+// This would be quadratic if the values or the problems so far were copied at each step.
+fn checked_one_at_a_time(
+  list: [Int],
+  check: fn(Int) -> Verdict<Int, Int>,
+) -> Verdict<List<Int>, Int> {
+  var running = Verdict<List<Int>, Int>.passed([])
+  for number in list {
+    running = Verdict.combine2(running, check(number), (values, value) => {
+      values.push(value)
+      values
+    })
+  }
+
+  running
+}
+
+fn compare_checking(outcome: Str, check: pure fn(Int) -> Verdict<Int, Int>) {
+  compare(
+    "check_each of a sequence, {outcome}",
+    numbers => numbers.check_each((n, _) => check(n)).map(values => values.into_list()),
+    list => checked_by_hand(list, check),
+  )
+
+  compare(
+    "check_each of a list, {outcome}",
+    numbers => Verdict.check_each(numbers.items, (n, _) => check(n)),
+    list => checked_by_hand(list, check),
+  )
+
+  compare(
+    "combine2 onto a running verdict, {outcome}",
+    numbers => checked_one_at_a_time(numbers.items, check),
+    list => checked_by_hand(list, check),
+  )
+}
+
+fn compare_relabelling() {
+  // Each side makes the problems that it relabels.
+  compare(
+    "map_problems",
+    numbers => Verdict<Int, Int>.rejected(numbers.map(n => n / 2)).map_problems(n => (7, n)),
+    list => Verdict.pass_unless(0, list.map(n => n / 2).map(n => (7, n))),
+  )
+}
+
+const max_checking_time = 500ms
+
+data OverTimeLimit { operation: Text, time: Duration }
+
+// Rejects each odd number below a million, within a fixed time. The work gets the numbers.
+fn reject_odd_numbers<T>(operation: Str, work: fn(NonEmpty<Int>) -> Verdict<T, Int>) {
+  numbers = NonEmpty(0, List.filled_by(element_count - 1, index => index + 1))
+  odd_numbers = List.filled_by(element_count / 2, index => index * 2 + 1)
+  var time = 1h
+  for _ in 0..min_rounds {
+    (verdict, round) = timed(() => work(numbers))
+    :rejected(problems) = verdict else fail WrongAnswer { operation }
+    if problems.items != odd_numbers { fail WrongAnswer { operation } }
+    time = min(time, round)
+  }
+
+  if time > max_checking_time { fail OverTimeLimit { operation, time } }
+  Console.print("{operation}: {time} to reject the odd numbers")
+}
+
+// The running verdict comes after fields that passed, and goes through a further step.
+fn checked_as_six_fields(list: [Int]) -> Verdict<Int, Int> {
+  zero = check_even(0)
+  var running = zero
+  for number in list {
+    running = Verdict
+      .combine6(zero, zero, running, zero, check_even(number), zero, (_, _, _, _, n, _) => n)
+      .and_then(check_even)
+      .map(n => n / 2)
+  }
+
+  running
+}
+
+fn compare_verdicts() {
+  compare_checking("with half rejected", check_even)
+  compare_checking("with all passed", number => check_even(number * 2))
+  compare_relabelling()
+  reject_odd_numbers("check_each", numbers => numbers.check_each((n, _) => check_even(n)))
+  reject_odd_numbers("combine2", numbers => checked_one_at_a_time(numbers.items, check_even))
+  reject_odd_numbers("combine6", numbers => checked_as_six_fields(numbers.items))
+}
+
 data Row { number: Int, text: Text }
 data SlowerOnLargeElements { operation: Text, large_time: Duration, small_time: Duration }
 
@@ -317,5 +422,6 @@ fn main() {
   compare_transforming()
   compare_sorting_in_place()
   compare_grouping()
+  compare_verdicts()
   compare_moving()
 }
