@@ -1,6 +1,7 @@
 // Laws about several calls. This file is only here for its proofs, and users can't import it.
 import bytes
-import ./nonempty { Group, NonEmpty }
+import json
+import ./nonempty { Group, NonEmpty, Verdict, problems_of }
 
 pub proof fn a_list_comes_back_as_it_was(list: List<Int>) {
   require list.size > 0
@@ -235,4 +236,86 @@ pub fn rearranging_copies_no_element<T: Ordered>(
 ) -> List<T> {
   ordered = first.concat(second).reversed().sorted().sorted_by(key).sorted_with(before)
   ordered.chunks_by(key).into_reduced((take left, take right) => left.concat(right)).into_list()
+}
+
+pub type Checked = Verdict<Int, Text>
+
+// These rules are stated without `problems_of`, which the calls' own claims rely on.
+pub fn fields_pass_only_if_all_did(fields: [Checked; 6]) -> [Checked; 5] {
+  claim every at, verdict in result {
+    (verdict is :passed(_)) == every field in fields[..at + 2] { field is :passed(_) }
+  }
+
+  [u, v, w, x, y, z] = fields
+  [
+    Verdict.combine2(u, v, (_, _) => 0),
+    Verdict.combine3(u, v, w, (_, _, _) => 0),
+    Verdict.combine4(u, v, w, x, (_, _, _, _) => 0),
+    Verdict.combine5(u, v, w, x, y, (_, _, _, _, _) => 0),
+    Verdict.combine6(u, v, w, x, y, z, (_, _, _, _, _, _) => 0),
+  ]
+}
+
+pub fn no_bad_element_gets_through(
+  numbers: NonEmpty<Int>,
+  check: fn(Int, Int) -> Checked,
+) -> Verdict<NonEmpty<Int>, Text> {
+  claim (result is :passed(_))
+    == every at, number in numbers.items { check(number, at) is :passed(_) }
+
+  numbers.check_each(check)
+}
+
+pub proof fn a_rejection_has_its_problems(value: Int, problems: NonEmpty<Text>) {
+  claim problems_of(Checked.passed(value)).size == 0
+  claim problems_of(Checked.rejected(problems)) == problems.items and problems.items.size > 0
+}
+
+pub proof fn bracketing_makes_no_difference(u: Checked, v: Checked, w: Checked) {
+  spec at_once = Verdict.combine3(u, v, w, (a, b, c) => (a, b, c))
+  spec left = Verdict.combine2(u, v, (a, b) => (a, b))
+  spec right = Verdict.combine2(v, w, (b, c) => (b, c))
+
+  claim Verdict.combine2(left, w, ((a, b), c) => (a, b, c)) == at_once
+  claim Verdict.combine2(u, right, (a, (b, c)) => (a, b, c)) == at_once
+}
+
+pub proof fn a_saved_verdict_comes_back_as_it_was(verdict: Checked, optional: Verdict<Int?, Text>) {
+  claim bytes.try_decode<Checked>(bytes.encode(verdict)) == verdict
+  claim bytes.try_decode<Verdict<Int?, Text>>(bytes.encode(optional)) == optional
+  claim json.try_decode<Checked>(json.encode(verdict)) == verdict
+  claim json.try_decode<Verdict<Int?, Text>>(json.encode(optional)) == optional
+}
+
+// These give each call on verdicts any function, which may fail, so that its claims cover them all.
+pub fn claims_hold_for_any_step(
+  verdict: Checked,
+  work: fn() -> Int fails Refused,
+  transform: fn(take Int) -> Int fails Refused,
+  check: fn(take Int) -> Checked fails Refused,
+  relabel: fn(take Text) -> (Int, Text) fails Refused,
+) {
+  _ = (Verdict.attempt(work), Checked.reject("a"), verdict.into_value())
+  _ = (verdict.map(transform), verdict.and_then(check), verdict.map_problems(relabel))
+}
+
+pub fn claims_hold_for_any_fields(
+  fields: [Checked; 6],
+  build2: fn(take Int, take Int) -> Int fails Refused,
+  build3: fn(take Int, take Int, take Int) -> Int fails Refused,
+  build4: fn(take Int, take Int, take Int, take Int) -> Int fails Refused,
+  build5: fn(take Int, take Int, take Int, take Int, take Int) -> Int fails Refused,
+  build6: fn(take Int, take Int, take Int, take Int, take Int, take Int) -> Int fails Refused,
+) {
+  [u, v, w, x, y, z] = fields
+  _ = (Verdict.combine2(u, v, build2), Verdict.combine3(u, v, w, build3))
+  _ = (Verdict.combine4(u, v, w, x, build4), Verdict.combine5(u, v, w, x, y, build5))
+  _ = Verdict.combine6(u, v, w, x, y, z, build6)
+}
+
+pub fn claims_hold_for_any_check(
+  numbers: NonEmpty<Int>,
+  check: fn(Int, Int) -> Checked fails Refused,
+) {
+  _ = numbers.check_each(check)
 }

@@ -24,11 +24,18 @@ Verdict<T: Json, P: Json + Copy + Owned> is Json
 Verdict<T: Bytes<For>, P: Bytes<For> + Copy + Owned> is Bytes
 
 // Makes a verdict that's rejected with one problem.
-pub fn Verdict.reject(take problem: P) -> Verdict<T, P> { :rejected(NonEmpty(problem)) }
+pub fn Verdict.reject(take problem: P) -> Verdict<T, P> {
+  claim identical(problems_of(result), [old problem])
+
+  :rejected(NonEmpty(problem))
+}
 
 // Makes a verdict that passes with `value` if there are no problems, and is otherwise rejected with
 // them all. This takes constant time.
 pub fn Verdict.pass_unless(take value: T, take problems: List<P>) -> Verdict<T, P> {
+  claim identical(problems_of(result), old problems)
+  claim if result is :passed(kept) { identical(kept, old value) }
+
   match NonEmpty.from_list(problems) {
     none => :passed(value)
     some(found) => :rejected(found)
@@ -38,6 +45,11 @@ pub fn Verdict.pass_unless(take value: T, take problems: List<P>) -> Verdict<T, 
 // Calls `f`, and passes with its result, or else is rejected with its failure as the one problem.
 // No other call turns a failure into a problem.
 pub fn Verdict.attempt(f: fn() -> T fails P) -> Verdict<T, P> {
+  claim match result {
+    :passed(value) => f() succeeds and identical(value, f())
+    :rejected(problems) => f() fails failure and identical(problems.items, [failure])
+  }
+
   :passed(f() catch failure { return Verdict.reject(failure) })
 }
 
@@ -54,6 +66,11 @@ Rejection<P: Bytes<For> + Copy + Owned> is Bytes
 
 // Returns the value if the verdict passed, and otherwise fails with all its problems.
 pub fn Verdict.into_value<T, P: Owned>(take self) -> T fails Rejection<P> {
+  claim match old self {
+    :passed(value) => succeeds and identical(result, value)
+    :rejected(problems) => fails rejection and identical(rejection.problems, problems)
+  }
+
   match take self {
     :passed(value) => value
     :rejected(problems) => fail Rejection { problems }
@@ -62,6 +79,11 @@ pub fn Verdict.into_value<T, P: Owned>(take self) -> T fails Rejection<P> {
 
 // Transforms the value if the verdict passed. Otherwise `f` isn't called, and the problems stay.
 pub fn Verdict.map<T, P, U, E>(take self, f: fn(take T) -> U fails E) -> Verdict<U, P> fails E {
+  claim match old self {
+    :passed(value) => if succeeds { identical(result, :passed(f(value))) }
+    :rejected(problems) => succeeds and identical(result, :rejected(problems))
+  }
+
   match take self {
     :passed(value) => :passed(f(value))
     :rejected(problems) => :rejected(problems)
@@ -74,6 +96,11 @@ pub fn Verdict.and_then<T, P, U, E>(
   take self,
   check: fn(take T) -> Verdict<U, P> fails E,
 ) -> Verdict<U, P> fails E {
+  claim match old self {
+    :passed(value) => if succeeds { identical(result, check(value)) }
+    :rejected(problems) => succeeds and identical(result, :rejected(problems))
+  }
+
   match take self {
     :passed(value) => check(value)
     :rejected(problems) => :rejected(problems)
@@ -83,6 +110,11 @@ pub fn Verdict.and_then<T, P, U, E>(
 // Transforms each problem in order, as when adding a row number. A passed verdict stays as it is.
 pub fn Verdict.map_problems<T, P, Q, E>(take self, f: fn(take P) -> Q fails E) -> Verdict<T, Q>
     fails E {
+  claim match old self {
+    :passed(value) => succeeds and identical(result, :passed(value))
+    :rejected(problems) => if succeeds { identical(problems_of(result), problems.items.map(f)) }
+  }
+
   match take self {
     :passed(value) => :passed(value)
     :rejected(problems) => :rejected(problems.into_mapped(f))
@@ -91,6 +123,8 @@ pub fn Verdict.map_problems<T, P, Q, E>(take self, f: fn(take P) -> Q fails E) -
 
 // Like `map`, but hands each element over to `f`.
 fn NonEmpty.into_mapped<T, U, E>(take self, f: fn(take T) -> U fails E) -> NonEmpty<U> fails E {
+  claim if succeeds { identical(result.items, (old @items).map(f)) }
+
   var mapped = List<U>()
   mapped.reserve_exact(@items.size)
   for item in take @into_list() { mapped.push(f(item)) }
@@ -107,6 +141,13 @@ pub fn Verdict.combine2<T, P, V1, V2, E>(
   take second: Verdict<V2, P>,
   build: fn(take V1, take V2) -> T fails E,
 ) -> Verdict<T, P> fails E {
+  spec all = problems_of(old first) + problems_of(old second)
+
+  claim if succeeds { identical(problems_of(result), all) } else { all.size == 0 }
+  claim if succeeds and result is :passed(value) {
+    old first is :passed(a) and old second is :passed(b) and identical(value, build(a, b))
+  }
+
   match take (first, second) {
     (:passed(a), :passed(b)) => :passed(build(a, b))
     (:passed(_), :rejected(problems)) => :rejected(problems)
@@ -122,6 +163,16 @@ pub fn Verdict.combine3<T, P, V1, V2, V3, E>(
   take third: Verdict<V3, P>,
   build: fn(take V1, take V2, take V3) -> T fails E,
 ) -> Verdict<T, P> fails E {
+  spec all = problems_of(old first) + problems_of(old second) + problems_of(old third)
+
+  claim if succeeds { identical(problems_of(result), all) } else { all.size == 0 }
+  claim if succeeds and result is :passed(value) {
+    old first is :passed(a)
+      and old second is :passed(b)
+      and old third is :passed(c)
+      and identical(value, build(a, b, c))
+  }
+
   Verdict.combine2(first.paired(second), third, (pair, c) => { build(take pair.0, take pair.1, c) })
 }
 
@@ -133,6 +184,20 @@ pub fn Verdict.combine4<T, P, V1, V2, V3, V4, E>(
   take fourth: Verdict<V4, P>,
   build: fn(take V1, take V2, take V3, take V4) -> T fails E,
 ) -> Verdict<T, P> fails E {
+  spec all = problems_of(old first)
+    + problems_of(old second)
+    + problems_of(old third)
+    + problems_of(old fourth)
+
+  claim if succeeds { identical(problems_of(result), all) } else { all.size == 0 }
+  claim if succeeds and result is :passed(value) {
+    old first is :passed(a)
+      and old second is :passed(b)
+      and old third is :passed(c)
+      and old fourth is :passed(d)
+      and identical(value, build(a, b, c, d))
+  }
+
   Verdict.combine3(first.paired(second), third, fourth, (pair, c, d) => {
     build(take pair.0, take pair.1, c, d)
   })
@@ -147,6 +212,22 @@ pub fn Verdict.combine5<T, P, V1, V2, V3, V4, V5, E>(
   take fifth: Verdict<V5, P>,
   build: fn(take V1, take V2, take V3, take V4, take V5) -> T fails E,
 ) -> Verdict<T, P> fails E {
+  spec all = problems_of(old first)
+    + problems_of(old second)
+    + problems_of(old third)
+    + problems_of(old fourth)
+    + problems_of(old fifth)
+
+  claim if succeeds { identical(problems_of(result), all) } else { all.size == 0 }
+  claim if succeeds and result is :passed(value) {
+    old first is :passed(a)
+      and old second is :passed(b)
+      and old third is :passed(c)
+      and old fourth is :passed(d)
+      and old fifth is :passed(e)
+      and identical(value, build(a, b, c, d, e))
+  }
+
   Verdict.combine4(first.paired(second), third, fourth, fifth, (pair, c, d, e) => {
     build(take pair.0, take pair.1, c, d, e)
   })
@@ -162,6 +243,24 @@ pub fn Verdict.combine6<T, P, V1, V2, V3, V4, V5, V6, E>(
   take sixth: Verdict<V6, P>,
   build: fn(take V1, take V2, take V3, take V4, take V5, take V6) -> T fails E,
 ) -> Verdict<T, P> fails E {
+  spec all = problems_of(old first)
+    + problems_of(old second)
+    + problems_of(old third)
+    + problems_of(old fourth)
+    + problems_of(old fifth)
+    + problems_of(old sixth)
+
+  claim if succeeds { identical(problems_of(result), all) } else { all.size == 0 }
+  claim if succeeds and result is :passed(value) {
+    old first is :passed(a)
+      and old second is :passed(b)
+      and old third is :passed(c)
+      and old fourth is :passed(d)
+      and old fifth is :passed(e)
+      and old sixth is :passed(f)
+      and identical(value, build(a, b, c, d, e, f))
+  }
+
   Verdict.combine5(first.paired(second), third, fourth, fifth, sixth, (pair, c, d, e, f) => {
     build(take pair.0, take pair.1, c, d, e, f)
   })
@@ -177,6 +276,18 @@ pub fn Verdict.check_each<T, P, Item: Any, E>(
   items: [Item],
   check: fn(Item, Int) -> Verdict<T, P> fails E,
 ) -> Verdict<List<T>, P> fails E {
+  claim if succeeds {
+    identical(
+      problems_of(result),
+      range_list(0, items.size).flat_map(at => problems_of(check(items[at], at))),
+    )
+  }
+
+  claim if succeeds and result is :passed(values) {
+    values.size == items.size
+      and every at, item in items { identical(check(item, at), :passed(values[at])) }
+  }
+
   var values = List<T>(), problems = List<P>()
   for position, item in items {
     match take check(item, position) {
@@ -193,8 +304,28 @@ pub fn NonEmpty.check_each<T: Any, U, P, E>(
   self,
   check: fn(T, Int) -> Verdict<U, P> fails E,
 ) -> Verdict<NonEmpty<U>, P> fails E {
+  claim if succeeds {
+    identical(
+      problems_of(result),
+      range_list(0, @items.size).flat_map(at => problems_of(check(@items[at], at))),
+    )
+  }
+
+  claim if succeeds and result is :passed(values) {
+    values.items.size == @items.size
+      and every at, item in @items { identical(check(item, at), :passed(values.items[at])) }
+  }
+
   match take Verdict.check_each(@items, check) {
     :passed(values) => :passed(NonEmpty { items: values })
     :rejected(problems) => :rejected(problems)
+  }
+}
+
+// A verdict's problems. There are none just when it passed, since a sequence is never empty.
+pub spec fn problems_of<T, P>(verdict: Verdict<T, P>) -> [P] {
+  match verdict {
+    :passed(_) => []
+    :rejected(problems) => problems.items
   }
 }

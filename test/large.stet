@@ -347,7 +347,7 @@ fn checked_as_six_fields(list: [Int]) -> Verdict<Int, Int> {
 
 fn compare_verdicts() {
   compare_checking("with half rejected", check_even)
-  compare_checking("with all passed", number => check_even(number * 2))
+  compare_checking("with all passed", number => check_even(number - number % 2))
   compare_relabelling()
   reject_odd_numbers("check_each", numbers => numbers.check_each((n, _) => check_even(n)))
   reject_odd_numbers("combine2", numbers => checked_one_at_a_time(numbers.items, check_even))
