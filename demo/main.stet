@@ -1,32 +1,58 @@
 // A program that uses the package, to validate a form and to scale a chart.
-import nonempty { NonEmpty }
+import nonempty { NonEmpty, Verdict }
 
-data Form { name: Text, password: Text }
+data Form { name: Text, age: Text, password: Text }
+data Account { name: Text, age: Int, password: Text }
 data Problem { field: Text, message: Text }
 
-// A rejection can't be made without a reason.
-type Verdict = accepted | rejected(NonEmpty<Problem>)
+type Checked<T> = Verdict<T, Problem>
 
-fn validate(form: Form) -> Verdict {
-  var problems = List<Problem>()
-  if form.name.is_blank() {
-    problems.push(Problem { field: "name", message: "is missing" })
+fn check_name(name: Str) -> Checked<Text> {
+  if name.is_blank() {
+    return Verdict.reject(Problem { field: "name", message: "is missing" })
   }
 
-  if form.password.char_count() < 8 {
+  :passed(name)
+}
+
+fn read_age(text: Str) -> Int {
+  text.to_int() else fail Problem { field: "age", message: "is not a number" }
+}
+
+fn check_adult(age: Int) -> Checked<Int> {
+  if age < 18 {
+    return Verdict.reject(Problem { field: "age", message: "is under 18" })
+  }
+
+  :passed(age)
+}
+
+fn check_password(password: Str) -> Checked<Text> {
+  var problems = List<Problem>()
+  if password.char_count() < 8 {
     problems.push(Problem { field: "password", message: "is too short" })
   }
 
-  if not form.password.bytes.any(byte => byte.is_digit()) {
+  if not password.bytes.any(byte => byte.is_digit()) {
     problems.push(Problem { field: "password", message: "needs a digit" })
   }
 
-  if NonEmpty.from_list(problems) is some(reasons) { :rejected(reasons) } else { :accepted }
+  Verdict.pass_unless(password, problems)
 }
 
-fn print_verdict(verdict: Verdict) {
+// Every field is checked, so that a person can mend all their mistakes at once.
+fn validate(form: Form) -> Checked<Account> {
+  Verdict.combine3(
+    check_name(form.name),
+    Verdict.attempt(() => read_age(form.age)).and_then(check_adult),
+    check_password(form.password),
+    (name, age, password) => Account { name, age, password },
+  )
+}
+
+fn print_verdict(verdict: Checked<Account>) {
   match verdict {
-    :accepted => Console.print("Accepted.")
+    :passed(account) => Console.print("Accepted {account.name}, aged {account.age}.")
     :rejected(problems) => {
       Console.print("Rejected. Start with the {problems.head().field}.")
       for group in problems.group_by(problem => problem.field).items {
@@ -49,7 +75,8 @@ fn print_chart(series: NonEmpty<Int>) {
 }
 
 fn main() {
-  print_verdict(validate(Form { name: "Ann", password: "7 red herrings" }))
-  print_verdict(validate(Form { name: "", password: "fish" }))
+  print_verdict(validate(Form { name: "Ann", age: "30", password: "7 red herrings" }))
+  print_verdict(validate(Form { name: "Bo", age: "17", password: "herrings" }))
+  print_verdict(validate(Form { name: "", age: "x", password: "fish" }))
   print_chart(NonEmpty(4, [-3, 9, 17, 12]))
 }
