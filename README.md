@@ -1,5 +1,5 @@
 # nonempty
-Sequences that always hold at least one element, so that the head, the maximum and a reduction always have an answer. Use one for the errors behind a rejection, or for a series that must have a range. The elements can be of any type, though [a few calls ask more of them](#where-it-differs-from-a-list).
+Sequences that always hold at least one element, so that the head, the maximum and a reduction always have an answer. Use one for the errors behind a rejection, or for a series that must have a range. The elements can be of any type, though [a few calls ask more of them](#where-it-differs-from-a-list). The package also has [verdicts](#verdicts), which check a whole form and report every problem at once.
 
 Add it to a Stet program with `stet add PATH/TO/nonempty acme/nonempty`, using any scope in place of `acme`. It needs no grants.
 
@@ -61,6 +61,66 @@ In each case, `xs.items` or `xs.into_list()` gives you the list's behavior.
 - **A sequence of borrows, such as Strs, can't be saved.** Nor can a group whose key is one, so have the key return a Text, as in `group_by(word => Text(word.first_bytes(1)))`.
 - **Values that must be finished can't be reduced or split into runs.** As in a list, they're sorted in place, by `sort_by` or `sort_with`.
 
+## Verdicts
+A `Verdict<T, P>` is either `:passed(value)` or `:rejected(problems)`, where the problems are a `NonEmpty<P>` of a type that you choose. Write a check for each field, and combine them.
+
+```stet
+import acme/nonempty { NonEmpty, Verdict }
+
+data Form { name: Text, age: Text }
+data Person { name: Text, age: Int }
+
+fn check_name(name: Str) -> Verdict<Text, Text> {
+  if name.is_blank() { Verdict.reject("name is missing") } else { :passed(name) }
+}
+
+fn check_number(age: Str) -> Verdict<Int, Text> {
+  if age.to_int() is some(years) { :passed(years) } else { Verdict.reject("age is not a number") }
+}
+
+fn check_adult(age: Int) -> Verdict<Int, Text> {
+  if age >= 18 { :passed(age) } else { Verdict.reject("age is under 18") }
+}
+
+fn check_form(form: Form) -> Verdict<Person, Text> {
+  Verdict.combine2(
+    check_name(form.name),
+    check_number(form.age).and_then(check_adult),  // This step needs the one before it to pass.
+    (name, age) => Person { name, age },
+  )
+}
+
+fn main() {
+  match check_form(Form { name: "", age: "17" }) {
+    :passed(person) => Console.print("Welcome, {person.name}.")
+    :rejected(problems) => Console.print("{problems}")  // ["name is missing", "age is under 18"]
+  }
+
+  rows = NonEmpty(Form { name: "Ann", age: "30" }, [Form { name: "Bo", age: "x" }])
+  people = rows.check_each((form, row) => check_form(form).map_problems(problem => (row, problem)))
+  Console.print("{people}")  // rejected([(1, "age is not a number")])
+}
+```
+
+| To | Call | It returns |
+|-|-|-|
+| Make one | `:passed(value)`, `Verdict.reject(problem)`, `:rejected(problems)` | a Verdict |
+| | `Verdict.pass_unless(value, list)` | one that passes if the list of problems is empty |
+| | `Verdict.attempt(() => …)` | one with the function's result, or its failure as the one problem |
+| Combine fields | `Verdict.combine2(first, second, build)`, up to `combine6` | one with what `build` makes of the values, or else all the problems, in order |
+| Take a further step | `map(f)`, `and_then(check)` | one with the step's result, or else the same problems |
+| Check every element | `sequence.check_each((item, position) => …)` | one with a NonEmpty of the values, or else all the problems, in order |
+| | `Verdict.check_each(list, (item, position) => …)` | the same, with a List of the values |
+| Relabel the problems | `map_problems(f)` | a Verdict |
+| Get the value | `into_value()` | the value, or it fails with `Rejection { problems }` |
+
+- **For more than six fields, combine them in parts,** and then combine those. Problems are never nested, and equal ones are all kept.
+- **Only `attempt` turns a failure into a problem.** If a function that you pass to any other call fails, the call stops and passes the failure on.
+- **In a loop, give the running verdict first:** `running = Verdict.combine2(running, next, …)`. That takes time in step with the number of problems. The other way round, each rejection moves all the problems so far, so 100,000 of them take over a second and not 1 ms.
+- **Values and problems needn't be copyable.** The calls use up a verdict and hand its value or problems to your function, and copy them only if you use that verdict again. They can't be values that must be finished, and `into_value` needs problems that aren't borrows, so Texts and not Strs.
+- **Verdicts compare with `==`, and print within [a sequence's limits](#where-it-differs-from-a-list),** which apply to the value too. So one whose value is an optional or `()` doesn't print. A `Rejection` is logged with all its problems if they print, as texts and `data` records do, and otherwise by its name alone.
+- **They're saved as JSON and as bytes.** In JSON that's `{"passed":4}` or `{"rejected":["a","b"]}`. A rejection with no problems is refused.
+
 ## What's proved
 - No call makes an empty sequence or an empty group, and none panics or runs forever, unless a function that you passed does or memory runs out.
 - `from_list` refuses only the empty list, and converting back gives the same elements in the same order.
@@ -74,21 +134,25 @@ In each case, `xs.items` or `xs.into_list()` gives you the list's behavior.
 - A format such as JSON is given every element, in order. A list that it reads back is refused only if it's empty, and otherwise kept whole. The encoding itself is only tested.
 - A format is given a group's key and all its members, and what it reads back is kept whole. Groups of Ints or of texts that are saved as bytes come back equal. For JSON that's only tested.
 - Reading, converting, finding an extreme, reducing and `reversed` allocate nothing, so they don't copy a sequence that they could read or reuse.
+- Combining fields or checking every element passes just when every part did, and then has their values, or what your function builds from them. Otherwise it has every part's problems, each once and in order. It doesn't matter how three fields are bracketed.
+- A further step gives its function's result for a value, and keeps a rejection's problems. Relabelling transforms each problem in order, and keeps a value.
+- `reject`, `pass_unless`, `attempt` and `into_value` keep the value, or else every problem, in order.
+- A verdict on an Int or an optional Int, with texts as its problems, comes back equal from JSON and from bytes.
 
 Where the proofs stop:
-- They're checked for Int elements and keys. The calls' own claims, in nonempty.stet, are also checked for texts and, apart from `group_by`'s, for floats. The laws in proved.stet, which include associativity and the stability of `sorted_by`, are nearly all for Ints alone.
-- Those about results are for any function that you pass, provided that it has no effects and doesn't fail. The one about a sort in place also covers a function that fails, for Ints alone.
+- They're checked for Int elements and keys. The calls' own claims, in nonempty.stet, are also checked for texts and, apart from `group_by`'s, for floats. The laws in proved.stet, which include associativity and the stability of `sorted_by`, are nearly all for Ints alone. Those about verdicts are checked for Int values, with texts as the problems.
+- Those about results are for any function that you pass, provided that it has no effects and doesn't fail. The one about a sort in place also covers a function that fails, for Ints alone, and so does the one about `attempt`.
 - Those about allocating are for Ints and a simple function, and say nothing about time.
 - They assume the claims of Stet's own lists and Maps.
 
 ## What's checked as your program is built or runs
-- The compiler refuses code outside the package that could empty `items`. test/misuse.sh tries the ways to do that, from another project.
-- A call that uses up a sequence accepts elements that can't be copied, so the compiler wouldn't let it copy one.
-- That a sequence has an element is part of its type. Wherever your build can't prove that for your own types and functions, it's checked at run time.
+- The compiler refuses code outside the package that could empty `items`, or make a rejection with no problem. test/misuse.sh tries the ways to do that, from another project.
+- A call that uses up a sequence or a verdict accepts elements, values and problems that can't be copied, so the compiler wouldn't let it copy one.
+- That a sequence has an element, and so that a rejection has a problem, is part of its type. Wherever your build can't prove that for your own types and functions, it's checked at run time.
 
 ## What's only tested
 - Other element types: records, optionals, borrows, and values that can't be copied or must be finished.
 - Where a sort puts NaNs.
-- Which calls a function gets when it has effects or fails, and what's returned then. tests/callbacks.tests and tests/sorting.tests compare each operation that takes a function with a list's, and have it fail at each call in turn. That includes that nothing has moved when `sort_with` fails.
+- Which calls a function gets when it has effects or fails, and what's returned then. tests/callbacks.tests and tests/sorting.tests compare each operation that takes a function with a list's, and have it fail at each call in turn. That includes that nothing has moved when `sort_with` fails. For verdicts, tests/verdicts.tests checks that a check is called once for each element, that no step is called after a rejection, and that a failure is passed on.
 - Comparing, printing, logging, changing an element in place, and encoding as JSON or bytes. No other format is tried. test/installed.sh checks that another project can print and save each public type.
-- Time. On a million elements, test/large.stet allows each operation in the table four times as long as a list takes for the same job. The elements are nearly always Ints, and for `chunks_by` the list's runs are copied too. It also allows `chunks_by`, `concat`, `reversed`, `sorted_by` and `sorted_with` four times as long on rows of 5,000 bytes as on rows of 50.
+- Time. On a million elements, test/large.stet allows each operation on a sequence four times as long as a list takes for the same job. The elements are nearly always Ints, and for `chunks_by` the list's runs are copied too. It also allows `chunks_by`, `concat`, `reversed`, `sorted_by` and `sorted_with` four times as long on rows of 5,000 bytes as on rows of 50. It allows `check_each`, `map_problems` and `combine2` in a loop four times as long as doing the job by hand, and half a second to reject every other one of a million numbers.
