@@ -1,7 +1,7 @@
 # Notes
 
 ## Open questions
-- Combining verdicts "onto a running one" is taken to mean that the running verdict is given first, so that new problems go at the end. Given last, its problems are moved at every step, just as when a sequence is concatenated onto the end of a new one, and the loop takes quadratic time. Is that acceptable? The cure is to keep a rejection's problems in something other than a sequence, and then they couldn't be read as one without using the verdict up or copying them.
+- What should trimming to a limit of 0 or less give, as when no lines are left on the screen? Keeping only "up to the limit" would make an empty sequence, or a rejection with no problem, which rules 1 and 12 forbid. So such a limit keeps the first element or problem, and the number left out counts the rest. That's more than was asked for, so a program with no room has to test for that itself. Is that acceptable? The other ways are to panic, or to give every caller a none or a failure to handle.
 
 ## Rules that must always hold
 1. I can never get hold of an empty sequence, whatever I call and whatever the functions that I pass do. That matters more than printing just as a list does.
@@ -16,6 +16,8 @@
 10. Saved groups come back as they were, and nothing that I load gives me an empty group.
 11. When I combine fields or check every element, it passes only if every part did. Otherwise I get every part's problems, each once and in order, however I bracket the parts.
 12. I can never get hold of a rejection with no problem, whatever I call or load.
+13. Trimming gives me the start of what I had, in the same order.
+14. When I trim a verdict, the problems kept and the number left out add up to the problems that there were.
 
 ## Other rules
 - `group_by` lists the groups in the order in which their keys first appear, and each keeps its members in their order.
@@ -30,3 +32,5 @@
 - No value or problem is copied unless I use its verdict again.
 - A verdict is saved in JSON as `{"passed":4}` or `{"rejected":["a","b"]}`, and a value that's none as `{"passed":null}`. An object with neither member, or with any second member, is refused.
 - A verdict prints as `passed(4)` or `rejected(["a", "b"])`, and the failure from asking a rejected one for its value as `Rejection { problems: ["a", "b"] }`.
+- Trimming never changes whether a verdict passed. One that passed keeps its whole value and has 0 left out, whatever the limit.
+- A trimmed sequence or verdict doesn't remember its limit, so it can grow past it again.
