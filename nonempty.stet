@@ -244,6 +244,20 @@ pub fn NonEmpty.reversed<T: Any>(take self) -> NonEmpty<T> {
   self
 }
 
+// Returns the first elements, up to `limit`, and drops the rest. The head is kept even if the limit
+// is 0 or less, since a sequence is never empty. Nothing is copied unless the caller uses the
+// original again.
+pub fn NonEmpty.trimmed_to<T>(take self, limit: Int) -> NonEmpty<T> {
+  claim if limit >= 1 {
+    identical(result.items, (old @items).first_items(limit))
+  } else {
+    identical(result.items, [old @items[0]])
+  }
+
+  @items.truncate(max(limit, 1))
+  self
+}
+
 // Returns the elements in ascending order. The sort is stable, and a NaN goes last.
 pub fn NonEmpty.sorted<T: Ordered>(take self) -> NonEmpty<T> {
   claim is_permutation(result.items, old @items)
