@@ -132,6 +132,32 @@ fn NonEmpty.into_mapped<T, U, E>(take self, f: fn(take T) -> U fails E) -> NonEm
   NonEmpty { items: mapped }
 }
 
+// Returns the verdict with just its first problems, up to `limit`, and the number that were left
+// out. A rejection keeps its first problem even if the limit is 0 or less, since it always has one.
+// A passed verdict stays as it is.
+pub fn Verdict.trimmed_to(take self, limit: Int) -> (Verdict<T, P>, Int) {
+  claim match old self {
+    :passed(value) => identical(result.0, :passed(value))
+    :rejected(problems) => if limit >= 1 {
+      identical(problems_of(result.0), problems.items.first_items(limit))
+    } else {
+      identical(problems_of(result.0), [problems.items[0]])
+    }
+  }
+
+  claim problems_of(result.0).size + result.1 == problems_of(old self).size
+
+  match take self {
+    :passed(value) => (:passed(value), 0)
+    :rejected(problems) => {
+      total = problems.size()
+      kept = problems.trimmed_to(limit)
+      left_out = total - kept.size()
+      (:rejected(kept), left_out)
+    }
+  }
+}
+
 // Combines two fields. If both passed, `build` makes the value from theirs. Otherwise it isn't
 // called, and the result has all their problems, in the order that the verdicts are given.
 //
