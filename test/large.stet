@@ -354,6 +354,65 @@ fn compare_verdicts() {
   reject_odd_numbers("combine6", numbers => checked_as_six_fields(numbers.items))
 }
 
+// Trimming one element at a time would be quadratic if those that are kept were copied or moved.
+fn compare_trimming() {
+  compare(
+    "trimmed_to of a sequence",
+    numbers => {
+      var kept = numbers, total = 0
+      for limit in reverse 20..element_count {
+        kept = kept.trimmed_to(limit)
+        total = mixed(total, kept.last())
+      }
+
+      (kept.into_list(), total)
+    },
+    list => {
+      var kept = list, total = 0
+      for limit in reverse 20..element_count {
+        kept.truncate(limit)
+        total = mixed(total, kept[kept.size - 1])
+      }
+
+      (kept, total)
+    },
+  )
+
+  // Each side makes the problems that it trims.
+  compare(
+    "trimmed_to of a verdict",
+    numbers => Verdict<Int, Text>.rejected(numbers.map(n => "{n}")).trimmed_to(20),
+    list => {
+      var problems: List<Text> = list.map(n => "{n}")
+      problems.truncate(20)
+      (Verdict.pass_unless(0, problems), element_count - 20)
+    },
+  )
+}
+
+// Rejects each multiple of 3 below a million and keeps the first 20, within a fixed time.
+fn trim_a_large_rejection() {
+  operation = "check_each and trimmed_to"
+  numbers = List.filled_by(element_count, index => index)
+  expected = Verdict.pass_unless(List<Int>(), List.filled_by(20, index => index * 3))
+  var time = 1h
+  for _ in 0..min_rounds {
+    (answer, round) = timed(() => {
+      verdict = Verdict.check_each(numbers, (n, _) => {
+        if n % 3 == 0 { Verdict<Int, Int>.reject(n) } else { :passed(n) }
+      })
+
+      verdict.trimmed_to(20)
+    })
+
+    if answer != (expected, 333_314) { fail WrongAnswer { operation } }
+    time = min(time, round)
+  }
+
+  if time > max_checking_time { fail OverTimeLimit { operation, time } }
+  Console.print("{operation}: {time} to keep the first 20 multiples of 3")
+}
+
 data Row { number: Int, text: Text }
 data SlowerOnLargeElements { operation: Text, large_time: Duration, small_time: Duration }
 
@@ -423,5 +482,7 @@ fn main() {
   compare_sorting_in_place()
   compare_grouping()
   compare_verdicts()
+  compare_trimming()
+  trim_a_large_rejection()
   compare_moving()
 }
