@@ -394,7 +394,7 @@ fn compare_trimming() {
 fn trim_a_large_rejection() {
   operation = "check_each and trimmed_to"
   numbers = List.filled_by(element_count, index => index)
-  expected = Verdict.pass_unless(List<Int>(), List.filled_by(20, index => index * 3))
+  expected = (Verdict.pass_unless(List<Int>(), List.filled_by(20, index => index * 3)), 333_314)
   var time = 1h
   for _ in 0..min_rounds {
     (answer, round) = timed(() => {
@@ -405,7 +405,7 @@ fn trim_a_large_rejection() {
       verdict.trimmed_to(20)
     })
 
-    if answer != (expected, 333_314) { fail WrongAnswer { operation } }
+    if answer != expected { fail WrongAnswer { operation } }
     time = min(time, round)
   }
 
