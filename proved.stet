@@ -133,8 +133,9 @@ pub fn claims_hold_for_floats(
   key: fn(F64) -> F64,
   before: fn(F64, F64) -> Bool,
   combine: fn(take F64, F64) -> F64,
+  limit: Int,
 ) {
-  make_each_call(floats, key, before, combine)
+  make_each_call(floats, key, before, combine, limit)
 }
 
 pub fn claims_hold_for_texts(
@@ -142,8 +143,9 @@ pub fn claims_hold_for_texts(
   key: fn(Text) -> Text,
   before: fn(Text, Text) -> Bool,
   combine: fn(take Text, Text) -> Text,
+  limit: Int,
 ) {
-  make_each_call(texts, key, before, combine)
+  make_each_call(texts, key, before, combine, limit)
 
   // A float can't be a group's key.
   _ = Group<Text, Text>.from_stand_in(texts.group_by(key).head().stand_in())
@@ -154,6 +156,7 @@ fn make_each_call<T: Ordered + Copy + Owned>(
   key: fn(T) -> T,
   before: fn(T, T) -> Bool,
   combine: fn(take T, T) -> T,
+  limit: Int,
 ) {
   _ = (NonEmpty.from_list(sequence.into_list()), sequence.size(), sequence.tail())
   _ = NonEmpty<T>.from_stand_in(sequence.stand_in())
@@ -162,6 +165,7 @@ fn make_each_call<T: Ordered + Copy + Owned>(
   _ = (sequence.map(key), sequence.flat_map(item => NonEmpty(item, [key(item)])))
   _ = (sequence.filter(item => item < key(item)), sequence.chunks_by(key))
   _ = (sequence.sorted(), sequence.sorted_by(key), sequence.sorted_with(before))
+  _ = sequence.trimmed_to(limit)
 
   var grown = sequence.concat(sequence.reversed())
   grown.push(sequence.head())
@@ -226,6 +230,16 @@ pub fn reversed_works_in_place(take numbers: NonEmpty<Int>) -> NonEmpty<Int> {
   numbers.reversed()
 }
 
+pub fn trimming_works_in_place(
+  take numbers: NonEmpty<Int>,
+  take verdict: Checked,
+  limit: Int,
+) -> (NonEmpty<Int>, (Checked, Int)) {
+  claim never allocates
+
+  (numbers.trimmed_to(limit), verdict.trimmed_to(limit))
+}
+
 // T isn't known to be copyable, so this only compiles if none of these calls copies an element.
 // They're all the calls that use up a sequence.
 pub fn rearranging_copies_no_element<T: Ordered>(
@@ -233,9 +247,11 @@ pub fn rearranging_copies_no_element<T: Ordered>(
   take second: NonEmpty<T>,
   key: fn(T) -> Int,
   before: fn(T, T) -> Bool,
+  limit: Int,
 ) -> List<T> {
   ordered = first.concat(second).reversed().sorted().sorted_by(key).sorted_with(before)
-  ordered.chunks_by(key).into_reduced((take left, take right) => left.concat(right)).into_list()
+  runs = ordered.trimmed_to(limit).chunks_by(key)
+  runs.into_reduced((take left, take right) => left.concat(right)).into_list()
 }
 
 pub type Checked = Verdict<Int, Text>
@@ -264,6 +280,19 @@ pub fn no_bad_element_gets_through(
     == every at, number in numbers.items { check(number, at) is :passed(_) }
 
   numbers.check_each(check)
+}
+
+// Whatever the limit, trimming lets no bad form through, and no problem goes unseen and uncounted.
+pub fn trimming_hides_no_rejection(verdict: Checked, limit: Int) -> (Checked, Int) {
+  claim match verdict {
+    :passed(_) => result == (verdict, 0)
+    :rejected(all) => result.0 is :rejected(kept)
+      and result.1 >= 0
+      and kept.items.size + result.1 == all.items.size
+      and every at, problem in kept.items { problem == all.items[at] }
+  }
+
+  verdict.trimmed_to(limit)
 }
 
 pub proof fn a_rejection_has_its_problems(value: Int, problems: NonEmpty<Text>) {

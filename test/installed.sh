@@ -117,6 +117,21 @@ fn main() {
 END
 stet prove strict.stet || { echo "A program that must not panic can't use any check."; exit 1; }
 
+# A limit may be any number that a program works out, with nothing to prove about it.
+cat > strict.stet <<'END'
+must not panic
+
+import acme/nonempty { NonEmpty, Verdict }
+
+fn main() {
+  lines_left = 2 - Env.args().size
+  numbers = NonEmpty(1, [2, 3])
+  (shown, left_out) = Verdict<Int, Int>.rejected(numbers).trimmed_to(lines_left)
+  Log.line("{numbers.trimmed_to(lines_left).max()} {shown} {left_out}")
+}
+END
+stet prove strict.stet || { echo "A program that must not panic can't trim to any limit."; exit 1; }
+
 # These tests make their own sequences, so they can also run where the package is installed.
 for name in elements saved_groups signup trimming verdicts verdict_formats; do
   sed 's|^import nonempty|import acme/nonempty|' "$package/tests/$name.tests" > "$name.tests"
