@@ -32,5 +32,4 @@
 - No value or problem is copied unless I use its verdict again.
 - A verdict is saved in JSON as `{"passed":4}` or `{"rejected":["a","b"]}`, and a value that's none as `{"passed":null}`. An object with neither member, or with any second member, is refused.
 - A verdict prints as `passed(4)` or `rejected(["a", "b"])`, and the failure from asking a rejected one for its value as `Rejection { problems: ["a", "b"] }`.
-- Trimming never changes whether a verdict passed. One that passed keeps its whole value and has 0 left out, whatever the limit.
 - A trimmed sequence or verdict doesn't remember its limit, so it can grow past it again.

@@ -39,6 +39,7 @@ demo/main.stet is a longer example, which validates a form and scales a chart.
 | Sort in place, into the same order | `sort()`, `sort_by(key)`, `sort_with(before)` | nothing |
 | Concatenate | `concat(other)` | a NonEmpty |
 | Grow in place | `push(item)`, `append(list)` | nothing |
+| [Keep the first few](#keeping-just-the-first-few) | `trimmed_to(limit)` | a NonEmpty |
 | Group | `group_by(key)` | a NonEmpty of `Group { key, members }`, whose members are a NonEmpty |
 | Split into runs | `chunks_by(key)` | a NonEmpty of NonEmptys |
 | Filter | `filter(keep)` | a List |
@@ -50,7 +51,7 @@ demo/main.stet is a longer example, which validates a form and scales a chart.
 - **A sequence compares, is logged and is saved as its list is,** apart from the differences below. JSON and the other formats refuse to read an empty one.
 - **A group is saved as a pair of its key and its members,** as in `[[1,[3,1]],[0,[2]]]`. That goes for a text key too, where JSON would write a list's groups as an object. A group with no members is refused.
 - **NaNs are treated as in a list.** `min` and `max` return a NaN if there is one, and `sort`, `sort_by`, `sorted` and `sorted_by` put them last. To get the range of a series with gaps, use `min_by(x => x)` and `max_by(x => x)`, which skip them. `<` isn't a valid comparison among NaNs, so with one, `sort_with` and `sorted_with` may leave even the other numbers out of order, and `min_with` and `max_with` may return it.
-- **Costs are a list's,** since a sequence is one. Conversions take constant time. They, `concat`, `reversed`, `sorted`, `sorted_by`, `sorted_with`, `chunks_by` and `into_reduced` use up their input, and copy it first only if you use it again.
+- **Costs are a list's,** since a sequence is one. Conversions take constant time. They, `concat`, `reversed`, `trimmed_to`, `sorted`, `sorted_by`, `sorted_with`, `chunks_by` and `into_reduced` use up their input, and copy it first only if you use it again.
 - **To reduce many texts to one, append to the result so far:** `reduce((take a, b) => { a += b; a })`, or use `items.join("")`. With `a + b` or `"{a}{b}"`, each step copies all the text so far, so 400,000 short words take about 25 seconds and not 2 ms.
 
 ## Where it differs from a list
@@ -59,7 +60,7 @@ In each case, `xs.items` or `xs.into_list()` gives you the list's behavior.
 - **A sequence prints only if its element would by itself,** which rules out optionals, byte lists and Urls. The same goes for a group's key. A failure that holds such a sequence still compiles, but is logged by its name alone, with none of its fields.
 - **`chunks_by` moves each run into a sequence of its own,** where a list lends it. That takes one allocation for each run, but the memory that an element owns, such as a text's, isn't touched.
 - **A sequence of borrows, such as Strs, can't be saved.** Nor can a group whose key is one, so have the key return a Text, as in `group_by(word => Text(word.first_bytes(1)))`.
-- **Values that must be finished can't be reduced or split into runs.** As in a list, they're sorted in place, by `sort_by` or `sort_with`.
+- **Values that must be finished can't be reduced, trimmed or split into runs.** As in a list, they're sorted in place, by `sort_by` or `sort_with`.
 
 ## Verdicts
 A `Verdict<T, P>` is either `:passed(value)` or `:rejected(problems)`, where the problems are a `NonEmpty<P>` of a type that you choose. Write a check for each field, and combine them.
@@ -112,6 +113,7 @@ fn main() {
 | Check every element | `sequence.check_each((item, position) => …)` | one with a NonEmpty of the values, or else all the problems, in order |
 | | `Verdict.check_each(list, (item, position) => …)` | the same, with a List of the values |
 | Relabel the problems | `map_problems(f)` | a Verdict |
+| [Keep the first few problems](#keeping-just-the-first-few) | `trimmed_to(limit)` | a Verdict, and the number of problems that were left out |
 | Get the value | `into_value()` | the value, or it fails with `Rejection { problems }` |
 
 - **For more than six fields, combine them in parts,** and then combine those. Problems are never nested, and equal ones are all kept.
@@ -121,11 +123,39 @@ fn main() {
 - **Verdicts compare with `==`, and print within [a sequence's limits](#where-it-differs-from-a-list),** which apply to the value too. So one whose value is an optional or `()` doesn't print. A `Rejection` is logged with all its problems if they print, as texts and `data` records do, and otherwise by its name alone.
 - **They're saved as JSON and as bytes.** In JSON that's `{"passed":4}` or `{"rejected":["a","b"]}`. A rejection with no problems is refused.
 
+## Keeping just the first few
+`trimmed_to(limit)` keeps a sequence's first elements, or a verdict's first problems, in their order. The limit is any Int, and one beyond what's there keeps everything.
+
+```stet
+import acme/nonempty { NonEmpty, Verdict }
+
+fn check_age(age: Int, row: Int) -> Verdict<Int, Text> {
+  if age >= 18 { :passed(age) } else { Verdict.reject("row {row}: age is under 18") }
+}
+
+fn main() {
+  series = NonEmpty(4, [-3, 9, 17, 12])
+  Console.print("{series.trimmed_to(3).max()}")  // 9
+  Console.print("{series.sorted_with((a, b) => a > b).trimmed_to(2)}")  // [17, 12]
+
+  (shown, left_out) = NonEmpty(7, [30, 12, 9, 15]).check_each(check_age).trimmed_to(2)
+  if shown is :rejected(problems) {
+    for problem in problems.items { Console.print(problem) }  // Rows 0 and 2.
+    if left_out > 0 { Console.print("and {left_out.with_commas()} more") }  // and 2 more
+  }
+}
+```
+
+- **A limit of 0 or less keeps one,** since a sequence is never empty and a rejection always has a problem. The number left out counts the rest. If you may have no room even for one, test for that before you show it.
+- **A verdict that passed keeps its whole value,** and has 0 left out.
+- **Trimming costs what a list's `truncate` does.** It uses up the original, and copies all of it first if you use that again. To read the start of a long sequence that you still need, `xs.items.first_items(n)` copies nothing.
+
 ## What's proved
 - No call makes an empty sequence or an empty group, and none panics or runs forever, unless a function that you passed does or memory runs out.
 - `from_list` refuses only the empty list, and converting back gives the same elements in the same order.
 - `head`, `last`, `get`, `tail`, `size`, `min`, `max`, `min_by`, `max_by`, `map`, `flat_map`, `filter`, `reversed`, `push`, `append`, `concat` and `chunks_by` give what a list would. Concatenation is associative.
 - Given a valid comparison, `min_with` and `max_with` return an element that no other lies beyond, and the first of any that tie.
+- Trimming a sequence gives its first elements in order, up to the limit, or just its head if the limit is 0 or less.
 - `reduce` and `into_reduced` combine the elements from the left.
 - A sort keeps every element, and puts them in order. It keeps ties as they were. Order and ties need a valid comparison, and no NaNs.
 - A sort in place never loses or repeats an element, even if your function fails. When `sort_by` fails, nothing has moved.
@@ -133,9 +163,10 @@ fn main() {
 - The runs from `chunks_by` hold every element, in order.
 - A format such as JSON is given every element, in order. A list that it reads back is refused only if it's empty, and otherwise kept whole. The encoding itself is only tested.
 - A format is given a group's key and all its members, and what it reads back is kept whole. Groups of Ints or of texts that are saved as bytes come back equal. For JSON that's only tested.
-- Reading, converting, finding an extreme, reducing and `reversed` allocate nothing, so they don't copy a sequence that they could read or reuse.
+- Reading, converting, finding an extreme, reducing, trimming and `reversed` allocate nothing, so they don't copy a sequence that they could read or reuse.
 - Combining fields or checking every element passes just when every part did, and then has their values, or what your function builds from them. Otherwise it has every part's problems, each once and in order. It doesn't matter how three fields are bracketed.
 - A further step gives its function's result for a value, and keeps a rejection's problems. Relabelling transforms each problem in order, and keeps a value.
+- Trimming a rejection gives a rejection with its first problems in order, up to the limit, or just the first if the limit is 0 or less. Those kept and the number left out add up to the problems that there were. A verdict that passed is unchanged, with 0 left out.
 - `reject`, `pass_unless`, `attempt` and `into_value` keep the value, or else every problem, in order.
 - A verdict on an Int or an optional Int, with texts as its problems, comes back equal from JSON and from bytes.
 
@@ -155,4 +186,4 @@ Where the proofs stop:
 - Where a sort puts NaNs.
 - Which calls a function gets when it has effects or fails, and what's returned then. tests/callbacks.tests and tests/sorting.tests compare each operation that takes a function with a list's, and have it fail at each call in turn. That includes that nothing has moved when `sort_with` fails. For verdicts, tests/verdicts.tests checks that a check is called once for each element, that no step is called after a rejection, and that a failure is passed on.
 - Comparing, printing, logging, changing an element in place, and encoding as JSON or bytes. No other format is tried. test/installed.sh checks that another project can print and save each public type.
-- Time. On a million elements, test/large.stet allows each operation on a sequence four times as long as a list takes for the same job. The elements are nearly always Ints, and for `chunks_by` the list's runs are copied too. It also allows `chunks_by`, `concat`, `reversed`, `sorted_by` and `sorted_with` four times as long on rows of 5,000 bytes as on rows of 50. It allows `check_each`, `map_problems` and `combine2` in a loop four times as long as doing the job by hand, and half a second to reject every other one of a million numbers.
+- Time. On a million elements, test/large.stet allows each operation on a sequence four times as long as a list takes for the same job. The elements are nearly always Ints, and for `chunks_by` the list's runs are copied too. It also allows `chunks_by`, `concat`, `reversed`, `sorted_by` and `sorted_with` four times as long on rows of 5,000 bytes as on rows of 50. It allows `check_each`, `map_problems`, `combine2` in a loop and a verdict's `trimmed_to` four times as long as doing the job by hand. It allows half a second to reject every other one of a million numbers, or to reject every third and keep the first 20.
