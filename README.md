@@ -151,30 +151,38 @@ fn main() {
 - **Trimming costs what a list's `truncate` does.** It uses up the original, and copies all of it first if you use that again. To read the start of a long sequence that you still need, `xs.items.first_items(n)` copies nothing.
 
 ## What's proved
-- No call makes an empty sequence or an empty group, and none panics or runs forever, unless a function that you passed does or memory runs out.
+For sequences:
+- No call makes an empty sequence or an empty group. No call, on a sequence or a verdict, panics or runs forever, unless a function that you passed does or memory runs out.
 - `from_list` refuses only the empty list, and converting back gives the same elements in the same order.
 - `head`, `last`, `get`, `tail`, `size`, `min`, `max`, `min_by`, `max_by`, `map`, `flat_map`, `filter`, `reversed`, `push`, `append`, `concat` and `chunks_by` give what a list would. Concatenation is associative.
-- Given a valid comparison, `min_with` and `max_with` return an element that no other lies beyond, and the first of any that tie.
-- Trimming a sequence gives its first elements in order, up to the limit, or just its head if the limit is 0 or less.
+- Given a valid comparison, `min_with` returns a smallest element and `max_with` a largest, and it's the first of any that tie.
+- Trimming gives the first elements in order, up to the limit, or just the head if the limit is 0 or less.
 - `reduce` and `into_reduced` combine the elements from the left.
-- A sort keeps every element, and puts them in order. It keeps ties as they were. Order and ties need a valid comparison, and no NaNs.
+- A sort keeps every element. Given a valid comparison and no NaNs, it puts them in order, and keeps ties as they were.
 - A sort in place never loses or repeats an element, even if your function fails. When `sort_by` fails, nothing has moved.
 - `group_by` has one group for each key that occurs, which holds just the elements with that key, in their order. The groups are in the order in which their keys first appear.
 - The runs from `chunks_by` hold every element, in order.
-- A format such as JSON is given every element, in order. A list that it reads back is refused only if it's empty, and otherwise kept whole. The encoding itself is only tested.
-- A format is given a group's key and all its members, and what it reads back is kept whole. Groups of Ints or of texts that are saved as bytes come back equal. For JSON that's only tested.
-- Reading, converting, finding an extreme, reducing, trimming and `reversed` allocate nothing, so they don't copy a sequence that they could read or reuse.
+
+For verdicts:
 - Combining fields or checking every element passes just when every part did, and then has their values, or what your function builds from them. Otherwise it has every part's problems, each once and in order. It doesn't matter how three fields are bracketed.
-- A further step gives its function's result for a value, and keeps a rejection's problems. Relabelling transforms each problem in order, and keeps a value.
+- `map` and `and_then` give your function's result for a value, and keep a rejection's problems. `map_problems` transforms each problem in order, and keeps a value.
 - Trimming a rejection gives a rejection with its first problems in order, up to the limit, or just the first if the limit is 0 or less. Those kept and the number left out add up to the problems that there were. A verdict that passed is unchanged, with 0 left out.
 - `reject`, `pass_unless`, `attempt` and `into_value` keep the value, or else every problem, in order.
+
+For saving and loading:
+- A sequence hands a format, such as JSON, all its elements in order, and a group hands it its key too. Each keeps all that the format reads back, and refuses it only if there are no elements.
+- Groups of Ints or of texts come back equal from bytes.
 - A verdict on an Int or an optional Int, with texts as its problems, comes back equal from JSON and from bytes.
 
+For memory, with Ints as the elements:
+- Reading an element, finding an extreme and `reduce` allocate nothing.
+- Nor do converting, `into_reduced`, `reversed` and trimming, provided that you own the original and don't use it again. Otherwise they copy all of it first.
+
 Where the proofs stop:
-- They're checked for Int elements and keys. The calls' own claims, in nonempty.stet, are also checked for texts and, apart from `group_by`'s, for floats. The laws in proved.stet, which include associativity and the stability of `sorted_by`, are nearly all for Ints alone. Those about verdicts are checked for Int values, with texts as the problems.
-- Those about results are for any function that you pass, provided that it has no effects and doesn't fail. The one about a sort in place also covers a function that fails, for Ints alone, and so does the one about `attempt`.
-- Those about allocating are for Ints and a simple function, and say nothing about time.
-- They assume the claims of Stet's own lists and Maps.
+- **Types.** The rules for sequences are proved for Int elements and keys, and most of them for texts and floats too. Count on Ints alone for `head`, `last`, `get`, the extremes by key or comparison, associativity, ties in a sort by key, and a sort whose function fails. `group_by` isn't proved for floats. The rules for verdicts are proved for Int values, with texts as the problems.
+- **Your functions.** What a call returns is proved for any function that has no effects and doesn't fail. The rules for a sort in place and for `attempt` also cover one that fails.
+- **Memory.** Those two rules are checked in this package's own build, with simple functions, and not in your program or in JavaScript. They say nothing about time.
+- **Stet itself.** The proofs rely on what Stet claims of its own lists, Maps and formats.
 
 ## What's checked as your program is built or runs
 - The compiler refuses code outside the package that could empty `items`, or make a rejection with no problem. test/misuse.sh tries the ways to do that, from another project.
@@ -185,5 +193,5 @@ Where the proofs stop:
 - Other element types: records, optionals, borrows, and values that can't be copied or must be finished.
 - Where a sort puts NaNs.
 - Which calls a function gets when it has effects or fails, and what's returned then. tests/callbacks.tests and tests/sorting.tests compare each operation that takes a function with a list's, and have it fail at each call in turn. That includes that nothing has moved when `sort_with` fails. For verdicts, tests/verdicts.tests checks that a check is called once for each element, that no step is called after a rejection, and that a failure is passed on.
-- Comparing, printing, logging, changing an element in place, and encoding as JSON or bytes. No other format is tried. test/installed.sh checks that another project can print and save each public type.
+- Comparing, printing, logging, changing an element in place, and saving as JSON or bytes, apart from what's proved above. No other format is tried. test/installed.sh checks that another project can print and save each public type.
 - Time. On a million elements, test/large.stet allows each operation on a sequence four times as long as a list takes for the same job. The elements are nearly always Ints, and for `chunks_by` the list's runs are copied too. It also allows `chunks_by`, `concat`, `reversed`, `sorted_by` and `sorted_with` four times as long on rows of 5,000 bytes as on rows of 50. It allows `check_each`, `map_problems`, `combine2` in a loop and a verdict's `trimmed_to` four times as long as doing the job by hand. It allows half a second to reject every other one of a million numbers, or to reject every third and keep the first 20.
