@@ -1,7 +1,7 @@
 # Notes
 
 ## Open questions
-- What should trimming to a limit of 0 or less give, as when no lines are left on the screen? Keeping only "up to the limit" would make an empty sequence, or a rejection with no problem, which rules 1 and 12 forbid. So such a limit keeps the first element or problem, and the number left out counts the rest. That's more than was asked for, so a program with no room has to test for that itself. Is that acceptable? The other ways are to panic, or to give every caller a none or a failure to handle.
+None.
 
 ## Rules that must always hold
 1. I can never get hold of an empty sequence, whatever I call and whatever the functions that I pass do. That matters more than printing just as a list does.
