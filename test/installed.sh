@@ -133,7 +133,7 @@ END
 stet prove strict.stet || { echo "A program that must not panic can't trim to any limit."; exit 1; }
 
 # These tests make their own sequences, so they can also run where the package is installed.
-for name in elements saved_groups signup trimming verdicts verdict_formats; do
+for name in elements loading saved_groups signup trimming verdicts verdict_formats; do
   sed 's|^import nonempty|import acme/nonempty|' "$package/tests/$name.tests" > "$name.tests"
   stet test "$name.tests"
 done
