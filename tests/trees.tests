@@ -1,0 +1,61 @@
+// What saving costs, for a tree of any shape, seen as a user sees it.
+import json { Json }
+import nonempty { Group, NonEmpty, Rejection, Verdict }
+import sim
+
+// Each case is a place where the package's types can hold a tree.
+type Tree =
+  | leaf(Text)
+  | sequence(NonEmpty<Tree>)
+  | members(Group<Int, Tree>)
+  | key(Group<Tree, Int>)
+  | value(Verdict<Tree, Int>)
+  | problems(Verdict<Int, Tree>)
+  | rejection(Rejection<Tree>)
+
+Tree is Json
+
+// The same tree, made of lists.
+type Plain =
+  | leaf(Text)
+  | sequence(List<Plain>)
+  | members((Int, List<Plain>))
+  | key((Plain, List<Int>))
+  | value(Outcome)
+  | problems(Outcome)
+  | rejection(Problems)
+
+Plain is Json
+
+type Outcome = passed(Plain) | rejected(List<Plain>)
+data Problems { problems: List<Plain> }
+
+type Level = sequence | members | key | value | problems | rejection
+type Levels = List<(Level, List<Text>)> where it.size <= 50
+
+// Each level holds the tree so far, and some leaves if it has room for them.
+fn tree_of(levels: Levels) -> Tree {
+  var tree = Tree.leaf("last")
+  for (level, leaves) in levels {
+    trees = NonEmpty(copy tree, leaves.map(text => Tree.leaf(text)))
+    tree = match level {
+      :sequence => :sequence(trees)
+      :members => :members(Group { key: 1, members: trees })
+      :key => :key(Group { key: tree, members: NonEmpty(1) })
+      :value => :value(:passed(tree))
+      :problems => :problems(:rejected(trees))
+      :rejection => :rejection(Rejection { problems: trees })
+    }
+  }
+
+  tree
+}
+
+test "a tree of any shape is saved as JSON as lists are, and allocates no more" (levels: Levels) {
+  tree = tree_of(levels)
+  text = json.encode_deep(tree)
+  plain = json.decode<Plain>(text)
+  expect json.encode_deep(plain) == text and json.decode<Tree>(text) == tree
+  expect sim.bytes_allocated(() => { _ = json.encode_deep(tree) })
+    <= sim.bytes_allocated(() => { _ = json.encode_deep(plain) })
+}
