@@ -48,7 +48,7 @@ demo/main.stet is a longer example, which validates a form and scales a chart.
 - **Elements can be changed in place,** as in `xs.head() = 5` or `xs.max_by(key).count += 1`.
 - **A comparison `before(a, b)` has to be false for a tie,** so write it with `<` or `>`.
 - **A function that you pass may fail or have effects.** It gets the calls that a list would make. At its first failure the call stops, and passes the failure on. A sort in place then leaves the sequence as it was.
-- **A sequence compares, is logged and is saved as its list is,** apart from the differences below. JSON and the other formats refuse to read an empty one.
+- **A sequence compares, is logged and is saved as its list is,** apart from the differences below and under [Saving](#saving). JSON and the other formats refuse to read an empty one.
 - **A group is saved as a pair of its key and its members,** as in `[[1,[3,1]],[0,[2]]]`. That goes for a text key too, where JSON would write a list's groups as an object. A group with no members is refused.
 - **NaNs are treated as in a list.** `min` and `max` return a NaN if there is one, and `sort`, `sort_by`, `sorted` and `sorted_by` put them last. To get the range of a series with gaps, use `min_by(x => x)` and `max_by(x => x)`, which skip them. `<` isn't a valid comparison among NaNs, so with one, `sort_with` and `sorted_with` may leave even the other numbers out of order, and `min_with` and `max_with` may return it.
 - **Costs are a list's,** since a sequence is one. Conversions take constant time. They, `concat`, `reversed`, `trimmed_to`, `sorted`, `sorted_by`, `sorted_with`, `chunks_by` and `into_reduced` use up their input, and copy it first only if you use it again.
@@ -61,6 +61,18 @@ In each case, `xs.items` or `xs.into_list()` gives you the list's behavior.
 - **`chunks_by` moves each run into a sequence of its own,** where a list lends it. That takes one allocation for each run, but the memory that an element owns, such as a text's, isn't touched.
 - **A sequence of borrows, such as Strs, can't be saved.** Nor can a group whose key is one, so have the key return a Text, as in `group_by(word => Text(word.first_bytes(1)))`.
 - **Values that must be finished can't be reduced, trimmed or split into runs.** As in a list, they're sorted in place, by `sort_by` or `sort_with`.
+
+## Saving
+Sequences, groups and verdicts cost what lists do to save as JSON, however deeply they nest, in every kind of build. For that the package writes their JSON by hand, so Stet can't see inside it as it does a list's.
+- **A case of a `tag = :untagged` variant can't hold a sequence or a group directly.** Hold a `List<T> where it.size > 0`, which has the same JSON, and convert it with `from_list`.
+- **The elements of any sequence or group that you read from JSON count as a saved type,** even if it's only a request. So `stet release` asks for `stet accept`, and Stet's messages call them `Contents`. If you never saved them, answer a refused change with the `Contents:lost` that the error prints.
+- **A tree's own list of replies may not be allowed as a whole JSON text.** That's when its elements only wrap a record that says `is_saved`, as `NonEmpty<(Text, Post)>` does if Post has a field of that type. The error says that NonEmpty "hasn't opted in to JSON". Save `items`, and load a List. As a field it's fine.
+- **A line that's for every format, as `is format.Coded` is, can't cover a sequence or a group.** Name the formats, as in `is Json, Bytes`.
+- **You can't prove that a sequence reads back from JSON,** and a schema that's made from your types shows one as any value.
+- **Some of your mistakes inside a sequence aren't refused when you build.** One is a record with no line under a `casing`. Another is a Confidential value in a tree, which panics when it's encoded.
+
+### Moving from an earlier release
+Everything that you saved is read as it was, and is written with the same text and bytes. But if you've recorded saved types that hold a sequence, a group or a verdict, your build is refused once, until you vouch for this release. Update the package, change nothing else, and run one `stet accept` with all the `:same` words that the errors print. They may name your own records too.
 
 ## Verdicts
 A `Verdict<T, P>` is either `:passed(value)` or `:rejected(problems)`, where the problems are a `NonEmpty<P>` of a type that you choose. Write a check for each field, and combine them.
@@ -170,9 +182,9 @@ For verdicts:
 - `reject`, `pass_unless`, `attempt` and `into_value` keep the value, or else every problem, in order.
 
 For saving and loading:
-- A sequence hands a format, such as JSON, all its elements in order, and a group hands it its key too. Each keeps all that the format reads back, and refuses it only if there are no elements.
+- A sequence hands any format but JSON all its elements in order, and a group hands it its key too. Each keeps all that the format reads back, and refuses it only if there are no elements.
 - Groups of Ints or of texts come back equal from bytes.
-- A verdict on an Int or an optional Int, with texts as its problems, comes back equal from JSON and from bytes.
+- A verdict on an Int or an optional Int, with texts as its problems, comes back equal from bytes.
 
 For memory, with Ints as the elements:
 - Reading an element, finding an extreme and `reduce` allocate nothing.
@@ -193,5 +205,6 @@ Where the proofs stop:
 - Other element types: records, optionals, borrows, and values that can't be copied or must be finished.
 - Where a sort puts NaNs.
 - Which calls a function gets when it has effects or fails, and what's returned then. tests/callbacks.tests and tests/sorting.tests compare each operation that takes a function with a list's, and have it fail at each call in turn. That includes that nothing has moved when `sort_with` fails. For verdicts, tests/verdicts.tests checks that a check is called once for each element, that no step is called after a rejection, and that a failure is passed on.
-- Comparing, printing, logging, changing an element in place, and saving as JSON or bytes, apart from what's proved above. No other format is tried. test/installed.sh checks that another project can print and save each public type.
+- Comparing, printing, logging, changing an element in place, and saving as JSON or bytes, apart from what's proved above. That includes that anything comes back equal from JSON. No other format is tried. test/installed.sh checks that another project can print and save each public type.
 - Time. On a million elements, test/large.stet allows each operation on a sequence four times as long as a list takes for the same job. The elements are nearly always Ints, and for `chunks_by` the list's runs are copied too. It also allows `chunks_by`, `concat`, `reversed`, `sorted_by` and `sorted_with` four times as long on rows of 5,000 bytes as on rows of 50. It allows `check_each`, `map_problems`, `combine2` in a loop and a verdict's `trimmed_to` four times as long as doing the job by hand. It allows half a second to reject every other one of a million numbers, or to reject every third and keep the first 20.
+- The cost of saving. tests/trees.tests checks that JSON for a tree of any shape allocates no more than it does for lists. test/trees.sh allows a tree of 100,000 posts twice the memory of lists, in a development build and in Node.

@@ -3,9 +3,10 @@
 
 pub module
 
-part verdict
+part json_lines, verdict
 
 import bytes { Bytes }
+import format { Features, Levels, Reader }
 import json { Json }
 
 must not panic
@@ -25,7 +26,8 @@ NonEmpty<T: Shown> is Shown {
   fn text(self) -> LogLine { "{@items}" }
 }
 
-// Every format, such as JSON, writes a sequence as a plain list, and refuses to read an empty one.
+// Every format writes a sequence as a plain list, and refuses to read an empty one. JSON does that
+// without this copy, in json_lines.stet.
 pub NonEmpty<T: Copy + Owned> is StandIn {
   is_lossless = true
   rejection = "must have at least one element"

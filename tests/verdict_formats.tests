@@ -106,14 +106,22 @@ test "JSON that isn't just one of the two cases is refused, even if the value ma
   expect json.try_decode<Checked<Int?>>(saved) is none
 }
 
-test "any verdict is read back as it was written, unless it has no problem" (loose: Loose<Int?>) {
+fn check_read_back<T: Equal + Copy + Owned + Json + Bytes<bytes.Anywhere>>(loose: Loose<T>) {
   expected = verdict_of(loose)
-  expect json.try_decode<Checked<Int?>>(json.encode(loose)) == expected
-  expect bytes.try_decode<Checked<Int?>>(bytes.encode(loose)) == expected
+  expect json.try_decode<Checked<T>>(json.encode(loose)) == expected
+  expect bytes.try_decode<Checked<T>>(bytes.encode(loose)) == expected
   if expected is some(verdict) {
     expect json.encode(verdict) == json.encode(loose)
     expect bytes.encode(verdict) == bytes.encode(loose)
   }
+}
+
+test "any verdict is read back as it was written, unless it has no problem" (
+  number: Loose<Int>,
+  optional: Loose<Int?>,
+) {
+  check_read_back(number)
+  check_read_back(optional)
 }
 
 test "the failure is saved with its problems, and is refused if it has none" {
