@@ -63,6 +63,8 @@ In each case, `xs.items` or `xs.into_list()` gives you the list's behavior.
 - **Values that must be finished can't be reduced, trimmed or split into runs.** As in a list, they're sorted in place, by `sort_by` or `sort_with`.
 
 ## Saving
+**To save a tree as bytes, put its sequence, group or verdict in a `Frozen`,** as in `replies: Frozen<NonEmpty<Post>>?`. The bytes are the same, and they then cost about what lists do. Any format but JSON copies a sequence to save it, so without that, a development or JavaScript build copies the tree again at each level: 100 levels of 1,000 replies take 375 MB and not 14 MB. Optimized native and Wasm builds leave the copies out.
+
 Sequences, groups and verdicts cost what lists do to save as JSON, however deeply they nest, in every kind of build. For that the package writes their JSON by hand, so Stet can't see inside it as it does a list's.
 - **A case of a `tag = :untagged` variant can't hold a sequence or a group directly.** Hold a `List<T> where it.size > 0`, which has the same JSON, and convert it with `from_list`.
 - **The elements of any sequence or group that you read from JSON count as a saved type,** even if it's only a request. So `stet release` asks for `stet accept`, and Stet's messages call them `Contents`. If you never saved them, answer a refused change with the `Contents:lost` that the error prints.
@@ -207,4 +209,4 @@ Where the proofs stop:
 - Which calls a function gets when it has effects or fails, and what's returned then. tests/callbacks.tests and tests/sorting.tests compare each operation that takes a function with a list's, and have it fail at each call in turn. That includes that nothing has moved when `sort_with` fails. For verdicts, tests/verdicts.tests checks that a check is called once for each element, that no step is called after a rejection, and that a failure is passed on.
 - Comparing, printing, logging, changing an element in place, and saving as JSON or bytes, apart from what's proved above. That includes that anything comes back equal from JSON. No other format is tried. test/installed.sh checks that another project can print and save each public type.
 - Time. On a million elements, test/large.stet allows each operation on a sequence four times as long as a list takes for the same job. The elements are nearly always Ints, and for `chunks_by` the list's runs are copied too. It also allows `chunks_by`, `concat`, `reversed`, `sorted_by` and `sorted_with` four times as long on rows of 5,000 bytes as on rows of 50. It allows `check_each`, `map_problems`, `combine2` in a loop and a verdict's `trimmed_to` four times as long as doing the job by hand. It allows half a second to reject every other one of a million numbers, or to reject every third and keep the first 20.
-- The cost of saving. tests/trees.tests checks that JSON for a tree of any shape allocates no more than it does for lists. test/trees.sh allows a tree of 100,000 posts twice the memory of lists, in a development build and in Node.
+- The cost of saving. tests/trees.tests checks that JSON for a tree of any shape allocates no more than it does for lists. test/trees.sh allows a tree of 100,000 posts twice the memory of lists, in a development build and in Node, as JSON and, with `Frozen`, as bytes.

@@ -80,3 +80,13 @@ peak 58891915 node js/sequences.js 20000
 build pairs '(Int, List<Post>)' '(level, posts)' json
 build groups 'Group<Int, Post>' 'Group { key: level, members: sequence(posts) }' json
 compare groups pairs 2792405
+
+# Bytes copy a sequence to save it, so README.md says to make that copy a shallow one.
+build list_bytes 'List<Post>' 'posts' bytes
+build frozen 'Frozen<NonEmpty<Post>>' 'Frozen.of(sequence(posts))' bytes
+compare frozen list_bytes 1790411
+
+build pair_bytes '(Int, List<Post>)' '(level, posts)' bytes
+build frozen_groups 'Frozen<Group<Int, Post>>' \
+  'Frozen.of(Group { key: level, members: sequence(posts) })' bytes
+compare frozen_groups pair_bytes "$(./pair_bytes 1000)"

@@ -1,4 +1,5 @@
 // What saving costs, for a tree of any shape, seen as a user sees it.
+import bytes { Bytes }
 import json { Json }
 import nonempty { Group, NonEmpty, Rejection, Verdict }
 import sim
@@ -58,4 +59,27 @@ test "a tree of any shape is saved as JSON as lists are, and allocates no more" 
   expect json.encode_deep(plain) == text and json.decode<Tree>(text) == tree
   expect sim.bytes_allocated(() => { _ = json.encode_deep(tree) })
     <= sim.bytes_allocated(() => { _ = json.encode_deep(plain) })
+}
+
+data Post is Bytes { text: Text, replies: NonEmpty<Post>? = none }
+data FrozenPost is Bytes { text: Text, replies: Frozen<NonEmpty<FrozenPost>>? = none }
+data ListPost is Bytes { text: Text, replies: List<ListPost>? = none }
+
+fn bytes_of<T: Bytes<bytes.Anywhere>>(value: T) -> List<u8> {
+  var saved = List<u8>()
+  bytes.encode_deep_to(value, edit saved)
+  saved
+}
+
+test "a tree has the same bytes with sequences, frozen sequences and lists" {
+  var post = Post { text: "last" }
+  for _ in 0..100 {
+    others = List.filled_by(10, i => Post { text: "reply number {i}" })
+    post = Post { text: "reply", replies: NonEmpty(post, others) }
+  }
+
+  saved = bytes_of(post)
+  expect bytes.try_decode<Post>(saved) == post
+  expect bytes.try_decode<FrozenPost>(saved) is some(frozen) and bytes_of(frozen) == saved
+  expect bytes.try_decode<ListPost>(saved) is some(listed) and bytes_of(listed) == saved
 }
