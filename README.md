@@ -73,6 +73,13 @@ Sequences, groups and verdicts cost what lists do to save as JSON, however deepl
 - **You can't prove that a sequence reads back from JSON,** and a schema that's made from your types shows one as any value.
 - **Some of your mistakes inside a sequence aren't refused when you build.** One is a record with no line under a `casing`. Another is a Confidential value in a tree, which panics when it's encoded.
 
+### Changing a saved element
+With a list, giving a saved element a new field with a default, or a new case, just builds. With a sequence, a group or a verdict's problems, the build is refused with `old-bytes`, since Stet takes any change to the element as a change to this package's code. Vouch for that code, and commit saved/. The errors print the command, with your program's file and one or both of these words:
+```sh
+stet accept from_deps/acme_nonempty/nonempty.NonEmpty:same from_deps/acme_nonempty/nonempty.Group:same
+```
+That's safe when the package itself hasn't changed, and your change is one that a list allows (`stet doc SCHEMAS`). Your element is still checked afterwards, so a new field with no default, a changed default or a dropped case is refused even then. But don't vouch for a narrower key in a group, such as a u8 for an Int, which gets through in bytes.
+
 ### Moving from an earlier release
 Everything that you saved is read as it was, and is written with the same text and bytes. But if you've recorded saved types that hold a sequence, a group or a verdict, your build is refused once, until you vouch for this release. Update the package, change nothing else, and run one `stet accept` with all the `:same` words that the errors print. They may name your own records too.
 
@@ -210,3 +217,4 @@ Where the proofs stop:
 - Comparing, printing, logging, changing an element in place, and saving as JSON or bytes, apart from what's proved above. That includes that anything comes back equal from JSON. No other format is tried. test/installed.sh checks that another project can print and save each public type.
 - Time. On a million elements, test/large.stet allows each operation on a sequence four times as long as a list takes for the same job. The elements are nearly always Ints, and for `chunks_by` the list's runs are copied too. It also allows `chunks_by`, `concat`, `reversed`, `sorted_by` and `sorted_with` four times as long on rows of 5,000 bytes as on rows of 50. It allows `check_each`, `map_problems`, `combine2` in a loop and a verdict's `trimmed_to` four times as long as doing the job by hand. It allows half a second to reject every other one of a million numbers, or to reject every third and keep the first 20.
 - The cost of saving. tests/trees.tests checks that JSON for a tree of any shape allocates no more than it does for lists. test/trees.sh allows a tree of 100,000 posts twice the memory of lists, in a development build and in Node, as JSON and, with `Frozen`, as bytes.
+- Changes to a saved element. test/history.sh takes the step above from this page, and checks that old data then loads, and that a harmful change is still refused.
