@@ -29,5 +29,12 @@ test "a gap doesn't hide the largest" {
   expect top_two(NonEmpty(gap, [2.0, 9.0, 1.0])) == [9.0, 2.0]
   expect top_two(NonEmpty(4.0, [-3.0, 9.0, 17.0, 12.0])) == [17.0, 12.0]
 }
+
+test "no number that's left out is larger than one that's kept" (head: F64?, tail: List<F64?>) {
+  series = NonEmpty(head, tail).map(point => point else (0.0 / 0.0))
+  numbers = series.filter(x => not x.is_nan())
+  top = top_two(series).filter(x => not x.is_nan())
+  expect top == numbers.sorted().reversed().first_items(2)
+}
 END
 stet test top.tests
