@@ -155,9 +155,10 @@ fn check_age(age: Int, row: Int) -> Verdict<Int, Text> {
 }
 
 fn main() {
-  series = NonEmpty(4, [-3, 9, 17, 12])
-  Console.print("{series.trimmed_to(3).max()}")  // 9
-  Console.print("{series.sorted_with((a, b) => a > b).trimmed_to(2)}")  // [17, 12]
+  Console.print("{NonEmpty(4, [-3, 9, 17, 12]).trimmed_to(3).max()}")  // 9
+
+  series = NonEmpty(1.0, [0.0 / 0.0, 9.0, 2.0])  // The NaN is a gap.
+  Console.print("{series.sorted_by(x => -x).trimmed_to(2)}")  // [9, 2]
 
   (shown, left_out) = NonEmpty(7, [30, 12, 9, 15]).check_each(check_age).trimmed_to(2)
   if shown is :rejected(problems) {
@@ -167,6 +168,7 @@ fn main() {
 }
 ```
 
+- **For the top few of a series, sort by `-x`,** which puts its gaps last. So you only get a gap if there are too few numbers. Don't use `sorted_with((a, b) => a > b)`, which a NaN can make lose the largest. Keep that for what has no NaNs, such as texts, or Ints that may be too low to negate.
 - **A limit of 0 or less keeps one,** since a sequence is never empty and a rejection always has a problem. The number left out counts the rest. If you may have no room even for one, test for that before you show it.
 - **A verdict that passed keeps its whole value,** and has 0 left out.
 - **Trimming costs what a list's `truncate` does.** It uses up the original, and copies all of it first if you use that again. To read the start of a long sequence that you still need, `xs.items.first_items(n)` copies nothing.
@@ -218,3 +220,4 @@ Where the proofs stop:
 - Time. On a million elements, test/large.stet allows each operation on a sequence four times as long as a list takes for the same job. The elements are nearly always Ints, and for `chunks_by` the list's runs are copied too. It also allows `chunks_by`, `concat`, `reversed`, `sorted_by` and `sorted_with` four times as long on rows of 5,000 bytes as on rows of 50. It allows `check_each`, `map_problems`, `combine2` in a loop and a verdict's `trimmed_to` four times as long as doing the job by hand. It allows half a second to reject every other one of a million numbers, or to reject every third and keep the first 20.
 - The cost of saving. tests/trees.tests checks that JSON for a tree of any shape allocates no more than it does for lists. test/trees.sh allows a tree of 100,000 posts twice the memory of lists, in a development build and in Node, as JSON and, with `Frozen`, as bytes.
 - Changes to a saved element. test/history.sh takes the step above from this page, and checks that old data then loads, and that a harmful change is still refused.
+- This page's advice. test/readme.sh takes the code from here, and tries the top two on series with gaps.
