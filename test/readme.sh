@@ -38,3 +38,52 @@ test "no number that's left out is larger than one that's kept" (head: F64?, tai
 }
 END
 stet test top.tests
+
+# Writes the example that has the given text to a file, without its main, so that it can get another.
+example() {
+  awk -v wanted="$1" '
+    /^```stet/ { code = ""; is_inside = 1; next }
+    /^```/ && is_inside { is_inside = 0; if (index(code, wanted)) printf "%s", code }
+    is_inside { code = code $0 "\n" }
+  ' "$package/README.md" | sed '/^fn main/,/^}/d' > "$2"
+  [ -s "$2" ] || stop "README.md has no example with: $1"
+}
+
+example 'fn Report.add(' report.stet
+cat >> report.stet <<'END'
+
+data WrongProblems {}
+data TooSlow { time: Duration }
+
+fn main() {
+  var report = Report {}
+  start = Clock.monotonic()
+  for row in 0..300_000 {
+    report.add(if row % 3 == 0 { Verdict.reject(row) } else { :passed(row) })
+    time = Clock.monotonic() - start
+    if time > 1s { fail TooSlow { time } }
+  }
+
+  multiples = List.filled_by(100_000, index => index * 3)
+  if report.total != Verdict.pass_unless(0, multiples) { fail WrongProblems {} }
+}
+
+test "a report holds what combining each row would" (rows: List<(u8, List<Int>)>) {
+  var report = Report {}, running = report.total
+  for (value, problems) in rows {
+    row = Verdict.pass_unless(Int(value), problems)
+    report.add(row)
+    running = Verdict.combine2(running, row, sum)
+    expect report.total == running
+  }
+}
+
+test "a sum that fails leaves the report as it was" {
+  var report = Report {}
+  report.add(:passed(Int.max_value()))
+  expect report.add(:passed(1)) fails Overflow {}
+  expect report.total == :passed(Int.max_value())
+}
+END
+stet test report.stet
+stet run report.stet
