@@ -139,10 +139,37 @@ fn main() {
 
 - **For more than six fields, combine them in parts,** and then combine those. Problems are never nested, and equal ones are all kept.
 - **Only `attempt` turns a failure into a problem.** If a function that you pass to any other call fails, the call stops and passes the failure on.
-- **In a loop, give the running verdict first:** `running = Verdict.combine2(running, next, …)`. That takes time in step with the number of problems. The other way round, each rejection moves all the problems so far, so 100,000 of them take over a second and not 1 ms.
+- **In a loop, give the running verdict first:** `running = Verdict.combine2(running, next, …)`. In a local variable, that takes time in step with the number of problems, but [in a field it may not](#a-running-verdict-in-a-field). The other way round, each rejection moves all the problems so far, so 100,000 of them take over a second and not 1 ms.
 - **Values and problems needn't be copyable.** The calls use up a verdict and hand its value or problems to your function, and copy them only if you use that verdict again. They can't be values that must be finished, and `into_value` needs problems that aren't borrows, so Texts and not Strs.
 - **Verdicts compare with `==`, and print within [a sequence's limits](#where-it-differs-from-a-list),** which apply to the value too. So one whose value is an optional or `()` doesn't print. A `Rejection` is logged with all its problems if they print, as texts and `data` records do, and otherwise by its name alone.
 - **They're saved as JSON and as bytes.** In JSON that's `{"passed":4}` or `{"rejected":["a","b"]}`. A rejection with no problems is refused.
+
+### A running verdict in a field
+`@total = Verdict.combine2(@total, row, sum)` is slow if `sum` can fail. The field has to survive that failure, so development and JavaScript builds copy all its problems for every row, and 100,000 rows take over half a minute. The same goes for any verdict that outlives a failure, such as an `edit` parameter. Stet warns of it with `repeated-copy`. Add to a rejection in place instead:
+
+```stet
+import acme/nonempty { Verdict }
+
+data Overflow {}
+data Report { total: Verdict<Int, Int> = :passed(0) }
+
+fn sum(a: Int, b: Int) -> Int { a.checked_add(b) else fail Overflow {} }
+
+fn Report.add(edit self, take row: Verdict<Int, Int>) {
+  if edit @total is :rejected(problems) {
+    if take row is :rejected(more) { problems.append(more.into_list()) }
+  } else {
+    // This only copies the sum so far, which is kept if adding to it fails.
+    @total = Verdict.combine2(copy @total, row, sum)
+  }
+}
+
+fn main() {
+  var report = Report {}
+  for row in 1..=7 { report.add(if row % 3 == 0 { Verdict.reject(row) } else { :passed(row) }) }
+  Console.print("{report.total}")  // rejected([3, 6])
+}
+```
 
 ## Keeping just the first few
 `trimmed_to(limit)` keeps a sequence's first elements, or a verdict's first problems, in their order. The limit is any Int, and one beyond what's there keeps everything.
@@ -220,4 +247,4 @@ Where the proofs stop:
 - Time. On a million elements, test/large.stet allows each operation on a sequence four times as long as a list takes for the same job. The elements are nearly always Ints, and for `chunks_by` the list's runs are copied too. It also allows `chunks_by`, `concat`, `reversed`, `sorted_by` and `sorted_with` four times as long on rows of 5,000 bytes as on rows of 50. It allows `check_each`, `map_problems`, `combine2` in a loop and a verdict's `trimmed_to` four times as long as doing the job by hand. It allows half a second to reject every other one of a million numbers, or to reject every third and keep the first 20.
 - The cost of saving. tests/trees.tests checks that JSON for a tree of any shape allocates no more than it does for lists. test/trees.sh allows a tree of 100,000 posts twice the memory of lists, in a development build and in Node, as JSON and, with `Frozen`, as bytes.
 - Changes to a saved element. test/history.sh takes the step above from this page, and checks that old data then loads, and that a harmful change is still refused.
-- This page's advice. test/readme.sh takes the code from here, and tries the top two on series with gaps.
+- This page's advice. test/readme.sh takes the code from here, and tries the top two on series with gaps. It allows a running verdict in a field a second for 300,000 rows.
