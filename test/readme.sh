@@ -87,3 +87,43 @@ test "a sum that fails leaves the report as it was" {
 END
 stet test report.stet
 stet run report.stet
+
+example 'fn first_five<' first.stet
+cat >> first.stet <<'END'
+
+fn main() {
+  var kept = List<NonEmpty<Int>>()
+  for _ in 0..200 {
+    kept.push(first_five(NonEmpty(0, List.filled_by(499_999, index => index + 1))))
+  }
+
+  if not kept.all(five => five.items == [0, 1, 2, 3, 4]) { panic("those aren't the first five") }
+}
+END
+cat > first.tests <<'END'
+import sim
+
+test "the first five are those that trimming gives" (head: Text, tail: List<Text>) {
+  texts = NonEmpty(head, tail)
+  expect first_five(texts) == texts.trimmed_to(5)
+}
+
+fn bytes_for_first_five(count: Size) -> Int {
+  texts = NonEmpty("first", List.filled(count, Text("x".repeat(50))))
+  sim.bytes_allocated(() => { _ = first_five(texts) })
+}
+
+test "taking the first five costs no more for a long sequence" {
+  expect bytes_for_first_five(100_000) == bytes_for_first_five(5)
+}
+END
+stet test first.tests
+
+if ! env time -f '' true > /dev/null 2>&1; then
+  echo "Measuring memory needs GNU time." | tee "${SKIP_FILE:-/dev/null}"
+  exit 0
+fi
+
+stet build first.stet --dev -o first
+env time -f %M -o peak.txt ./first
+[ "$(cat peak.txt)" -lt 50000 ] || stop "The first five of 200 series took $(cat peak.txt) KB."
