@@ -51,7 +51,7 @@ demo/main.stet is a longer example, which validates a form and scales a chart.
 - **A sequence compares, is logged and is saved as its list is,** apart from the differences below and under [Saving](#saving). JSON and the other formats refuse to read an empty one.
 - **A group is saved as a pair of its key and its members,** as in `[[1,[3,1]],[0,[2]]]`. That goes for a text key too, where JSON would write a list's groups as an object. A group with no members is refused.
 - **NaNs are treated as in a list.** `min` and `max` return a NaN if there is one, and `sort`, `sort_by`, `sorted` and `sorted_by` put them last. To get the range of a series with gaps, use `min_by(x => x)` and `max_by(x => x)`, which skip them. `<` isn't a valid comparison among NaNs, so with one, `sort_with` and `sorted_with` may leave even the other numbers out of order, and `min_with` and `max_with` may return it.
-- **Costs are a list's,** since a sequence is one. Conversions take constant time. They, `concat`, `reversed`, `trimmed_to`, `sorted`, `sorted_by`, `sorted_with`, `chunks_by` and `into_reduced` use up their input, and copy it first only if you use it again.
+- **Costs are a list's,** since a sequence is one. Conversions take constant time. They, `concat`, `reversed`, `trimmed_to`, `sorted`, `sorted_by`, `sorted_with`, `chunks_by` and `into_reduced` use up their input, and copy it first only if you use it again or don't own it. Saving a tree as bytes [is an exception](#saving).
 - **To reduce many texts to one, append to the result so far:** `reduce((take a, b) => { a += b; a })`, or use `items.join("")`. With `a + b` or `"{a}{b}"`, each step copies all the text so far, so 400,000 short words take about 25 seconds and not 2 ms.
 
 ## Where it differs from a list
@@ -198,7 +198,22 @@ fn main() {
 - **For the top few of a series, sort by `-x`,** which puts its gaps last. So you only get a gap if there are too few numbers. Don't use `sorted_with((a, b) => a > b)`, which a NaN can make lose the largest. Keep that for what has no NaNs, such as texts, or Ints that may be too low to negate.
 - **A limit of 0 or less keeps one,** since a sequence is never empty and a rejection always has a problem. The number left out counts the rest. If you may have no room even for one, test for that before you show it.
 - **A verdict that passed keeps its whole value,** and has 0 left out.
-- **Trimming costs what a list's `truncate` does.** It uses up the original, and copies all of it first if you use that again. To read the start of a long sequence that you still need, `xs.items.first_items(n)` copies nothing.
+- **A trimmed sequence or rejection keeps the room that the original had,** as a list does after `truncate`. So the first five of 200 series of 500,000 numbers hold 780 MB, where copies of those five take 4 MB.
+- **Trimming uses up the original, and copies all of it first if it can't.** That's if you use it again, or only read it, as with a parameter that doesn't say `take`. There may be no warning, even for a million texts.
+
+To get a small sequence with neither cost, copy just the elements that you want. If you only need to read them, `xs.items.first_items(5)` copies nothing.
+
+```stet
+import acme/nonempty { NonEmpty }
+
+fn first_five<T: Copy>(xs: NonEmpty<T>) -> NonEmpty<T> {
+  NonEmpty<T>.new(xs.head(), xs.tail().first_items(4))
+}
+
+fn main() {
+  Console.print("{first_five(NonEmpty(0, [1, 2, 3, 4, 5, 6]))}")  // [0, 1, 2, 3, 4]
+}
+```
 
 ## What's proved
 For sequences:
@@ -247,4 +262,4 @@ Where the proofs stop:
 - Time. On a million elements, test/large.stet allows each operation on a sequence four times as long as a list takes for the same job. The elements are nearly always Ints, and for `chunks_by` the list's runs are copied too. It also allows `chunks_by`, `concat`, `reversed`, `sorted_by` and `sorted_with` four times as long on rows of 5,000 bytes as on rows of 50. It allows `check_each`, `map_problems`, `combine2` in a loop and a verdict's `trimmed_to` four times as long as doing the job by hand. It allows half a second to reject every other one of a million numbers, or to reject every third and keep the first 20.
 - The cost of saving. tests/trees.tests checks that JSON for a tree of any shape allocates no more than it does for lists. test/trees.sh allows a tree of 100,000 posts twice the memory of lists, in a development build and in Node, as JSON and, with `Frozen`, as bytes.
 - Changes to a saved element. test/history.sh takes the step above from this page, and checks that old data then loads, and that a harmful change is still refused.
-- This page's advice. test/readme.sh takes the code from here, and tries the top two on series with gaps. It allows a running verdict in a field a second for 300,000 rows.
+- This page's advice. test/readme.sh takes the code from here, and tries the top two on series with gaps. It allows a running verdict in a field a second for 300,000 rows, and the first five of 200 long series 50 MB.

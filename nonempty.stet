@@ -247,8 +247,8 @@ pub fn NonEmpty.reversed<T: Any>(take self) -> NonEmpty<T> {
 }
 
 // Returns the first elements, up to `limit`, and drops the rest. The head is kept even if the limit
-// is 0 or less, since a sequence is never empty. Nothing is copied unless the caller uses the
-// original again.
+// is 0 or less, since a sequence is never empty. The result keeps the original's capacity. If the
+// caller uses the original again, or only reads it, all of it is copied first.
 pub fn NonEmpty.trimmed_to<T>(take self, limit: Int) -> NonEmpty<T> {
   claim if limit >= 1 {
     identical(result.items, (old @items).first_items(limit))

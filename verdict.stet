@@ -162,6 +162,7 @@ pub fn Verdict.trimmed_to(take self, limit: Int) -> (Verdict<T, P>, Int) {
 // called, and the result has all their problems, in the order that the verdicts are given.
 //
 // To combine verdicts in a loop, give the running one first, so that its problems stay in place.
+// If it's in a field and `build` can fail, they're copied each time. README.md shows what to do.
 pub fn Verdict.combine2<T, P, V1, V2, E>(
   take first: Verdict<V1, P>,
   take second: Verdict<V2, P>,
