@@ -132,6 +132,31 @@ fn main() {
 END
 stet prove strict.stet || { echo "A program that must not panic can't trim to any limit."; exit 1; }
 
+# The JSON lines are written by hand, so they have to pass on what the compiler refuses in a list.
+# This takes a type, the function that saves it, and part of the error.
+refused() {
+  cat > user.stet <<END
+import acme/nonempty { Group, NonEmpty }
+import json { Json }
+
+pub data Unlined { count: Int }
+pub data Post { replies: NonEmpty<(Int, Post)>? = none, group: Group<Int, (Int, Post)>? = none }
+pub Post is Json { is_saved = true }
+
+pub fn save(value: $1) -> Text { json.$2(value) }
+END
+  stet check user.stet 2>&1 | grep -qF "$3" || { echo "Saving a $1 should get: $3"; exit 1; }
+}
+
+for holder in 'NonEmpty<' 'Group<Int, '; do
+  refused "${holder}Unlined>" encode "\`Unlined\` hasn't opted in"
+  refused "${holder}Int??>" encode 'null would mean both'
+  refused "${holder}Post>" encode 'This type is recursive'
+
+  # This would be written and read without its records' versions.
+  refused "${holder}(Int, Post)>" encode_deep "hasn't opted in"
+done
+
 # These tests make their own sequences, so they can also run where the package is installed.
 for name in elements loading saved_groups signup trimming verdicts verdict_formats; do
   sed 's|^import nonempty|import acme/nonempty|' "$package/tests/$name.tests" > "$name.tests"
