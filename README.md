@@ -67,7 +67,7 @@ In each case, `xs.items` or `xs.into_list()` gives you the list's behavior.
 
 Sequences, groups and verdicts cost what lists do to save as JSON, however deeply they nest, in every kind of build. For that the package writes their JSON by hand, so Stet can't see inside it as it does a list's.
 - **A case of a `tag = :untagged` variant can't hold a sequence or a group directly.** Hold a `List<T> where it.size > 0`, which has the same JSON, and convert it with `from_list`.
-- **The elements of any sequence or group that you read from JSON count as a saved type,** even if it's only a request. So `stet release` asks for `stet accept`, and Stet's messages call them `Contents`. If you never saved them, answer a refused change with the `Contents:lost` that the error prints.
+- **The elements of any sequence or group that you read from JSON count as a saved type,** even if it's only a request. So `stet release` asks for `stet accept`, and Stet's messages call them `Contents`. If you never saved them, answer a refused change with the `Contents:lost` that the error prints. That word doesn't say whose elements it gives up, so make such a change by itself.
 - **A tree's own list of replies may not be allowed as a whole JSON text.** That's when its elements only wrap a record that says `is_saved`, as `NonEmpty<(Text, Post)>` does if Post has a field of that type. The error says that NonEmpty "hasn't opted in to JSON". Save `items`, and load a List. As a field it's fine.
 - **A line that's for every format, as `is format.Coded` is, can't cover a sequence or a group.** Name the formats, as in `is Json, Bytes`.
 - **You can't prove that a sequence reads back from JSON,** and a schema that's made from your types shows one as any value.
@@ -81,7 +81,7 @@ stet accept from_deps/acme_nonempty/nonempty.NonEmpty:same from_deps/acme_nonemp
 That's safe when the package itself hasn't changed, and your change is one that a list allows (`stet doc SCHEMAS`). Your element is still checked afterwards, so a new field with no default, a changed default or a dropped case is refused even then. But don't vouch for a narrower key in a group, such as a u8 for an Int, which gets through in bytes.
 
 ### Moving from an earlier release
-Everything that you saved is read as it was, and is written with the same text and bytes. But if you've recorded saved types that hold a sequence, a group or a verdict, your build is refused once, until you vouch for this release. Update the package, change nothing else, and run one `stet accept` with all the `:same` words that the errors print. They may name your own records too.
+Everything that you saved is read as it was, and is written with the same text and bytes. But if you've recorded saved types that hold a sequence, a group or a verdict, your build is refused once, until you vouch for this release. Update the package, change nothing else, and run one `stet accept` with all the `:same` words that the errors print. They may name your own records too. A program that meets one of the limits on JSON above needs the change that's given there.
 
 ## Verdicts
 A `Verdict<T, P>` is either `:passed(value)` or `:rejected(problems)`, where the problems are a `NonEmpty<P>` of a type that you choose. Write a check for each field, and combine them.
