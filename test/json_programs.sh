@@ -1,0 +1,142 @@
+#!/bin/sh
+# Adds the package to a new project, and checks which programs that use JSON can be built, released
+# and proved there. A .tests file can't do this, since it has to compile.
+set -eu
+
+package=$PWD
+project=$(mktemp -d)
+trap 'rm -rf "$project"' EXIT
+cd "$project"
+head -n 1 "$package/package.stet" > package.stet
+stet add "$package" acme/nonempty
+
+status=0
+complain() {
+  echo "$1"
+  cat report.txt
+  status=1
+}
+
+cat > holders.tests <<'END'
+import acme/nonempty { Group, NonEmpty }
+import bytes
+import format
+import json { Json }
+
+type To<Many> = one(Text) | many(Many)
+
+To<Many: Json> is Json { tag = :untagged }
+
+fn saved_again<Many: Json + Owned>(text: Str) -> Text {
+  json.encode(json.decode<To<Many>>(text) catch problem { return "{problem}" })
+}
+
+test "a variant with no tag holds a text or a sequence" {
+  text = each(`"ann"`, `["ann","bo"]`)
+  expect saved_again<NonEmpty<Text>>(text) == text
+  expect saved_again<NonEmpty<Text>>("[]") == "must have at least one element"
+}
+
+test "a variant with no tag holds a text or a group" {
+  text = each(`"ann"`, `[1,["ann","bo"]]`)
+  expect saved_again<Group<Int, Text>>(text) == text
+  expect saved_again<Group<Int, Text>>("[1,[]]") == `"[1]": must have at least one element`
+}
+
+data Series is format.Coded { points: NonEmpty<Int> }
+
+test "a record that holds a sequence opts in to every format at once" {
+  series = Series { points: NonEmpty(3, [1, 2]) }
+  expect json.encode(series) == `{"points":[3,1,2]}`
+  expect bytes.try_decode<Series>(bytes.encode(series)) == series
+}
+
+data Post { text: Text, replies: NonEmpty<(Text, Post)>? = none }
+
+Post is Json { is_saved = true }
+
+test "a tree's own sequence of authors and saved posts is a whole JSON text" {
+  replies = NonEmpty<(Text, Post)>.new(("ann", Post { text: "hi" }))
+  text = `[["ann",{"text":"hi"}]]`
+  expect json.encode_deep(replies) == text
+  expect json.decode<NonEmpty<(Text, Post)>>(text) == replies
+}
+END
+stet test holders.tests > report.txt 2>&1 || complain "A sequence should fit where a list does."
+rm holders.tests
+
+# Writes a program that only reads an order, whose lines have the given fields.
+write_request() {
+  cat > src/main.stet <<END
+import acme/nonempty { NonEmpty }
+import json { Json }
+
+data Line { $1 }
+data Order is Json { lines: NonEmpty<Line> }
+
+fn main() {
+  Console.print(json.decode<Order>(\`{"lines":[{"sku":"a"}]}\`).lines.head().sku)
+}
+END
+}
+
+mkdir src
+write_request 'sku: Text'
+stet release -o out/request > report.txt 2>&1 && [ "$(out/request)" = a ] \
+  || complain "A request should be released with no saved types to record."
+
+# A project may run this for its other types, and it mustn't record the request.
+stet accept
+write_request 'sku: Text, count: Int'
+stet check > report.txt 2>&1 || complain "A request should be free to gain a field."
+rm -rf saved src
+
+# Checks that the program on standard input is refused, with an error that has the given words.
+refused() {
+  cat > user.stet
+  if stet check user.stet > report.txt 2>&1 || ! grep -q "error: refused: .*$1" report.txt; then
+    complain "A mistake should be refused with: $1"
+  fi
+}
+
+refused 'this holds a record that has no line' <<'END'
+import acme/nonempty { NonEmpty }
+import json { Json }
+
+data Line { unit_price: Int }
+data Order { order_lines: NonEmpty<Line> }
+
+Order is Json { casing = :camel }
+
+fn main() { Console.print(json.encode(Order { order_lines: NonEmpty(Line { unit_price: 3 }) })) }
+END
+
+refused 'Confidential' <<'END'
+import acme/nonempty { NonEmpty }
+import format
+import json { Json }
+
+type Note { text: Text }
+
+Note is format.Confidential
+
+data Reply { note: Note, post: Post }
+data Post is Json { replies: NonEmpty<Reply>? = none }
+
+fn main() {
+  reply = Reply { note: Note { text: "private" }, post: Post {} }
+  Console.print(json.encode_deep(Post { replies: NonEmpty(reply) }))
+}
+END
+
+cat > user.stet <<'END'
+import acme/nonempty { NonEmpty }
+import json
+
+pub proof fn my_sequence_comes_back(numbers: NonEmpty<Int>) {
+  claim json.try_decode<NonEmpty<Int>>(json.encode(numbers)) == numbers
+}
+END
+stet prove user.stet > report.txt 2>&1 || complain "A user should prove that a sequence comes back."
+
+exit $status
