@@ -1,5 +1,6 @@
 // Laws about several calls. This file is only here for its proofs, and users can't import it.
 import bytes
+import json
 import ./nonempty { Group, NonEmpty, Verdict, problems_of }
 
 pub proof fn a_list_comes_back_as_it_was(list: List<Int>) {
@@ -115,8 +116,12 @@ pub fn splitting_loses_nothing(numbers: NonEmpty<Int>, key: fn(Int) -> Int) -> L
   numbers.chunks_by(key).items.map(run => run.items)
 }
 
-// JSON is only tested, here and for verdicts, since Stet's law for it doesn't cover a type that's
-// written by hand.
+pub proof fn a_saved_sequence_comes_back_as_it_was(numbers: NonEmpty<Int>) {
+  claim bytes.try_decode<NonEmpty<Int>>(bytes.encode(numbers)) == numbers
+  claim json.try_decode<NonEmpty<Int>>(json.encode(numbers)) == numbers
+}
+
+// JSON is only tested, since Stet's law for it doesn't cover one stand-in inside another.
 pub proof fn saved_groups_come_back_as_they_were(
   by_number: NonEmpty<Group<Int, Int>>,
   by_text: NonEmpty<Group<Text, Text>>,
@@ -312,6 +317,8 @@ pub proof fn bracketing_makes_no_difference(u: Checked, v: Checked, w: Checked) 
 pub proof fn a_saved_verdict_comes_back_as_it_was(verdict: Checked, optional: Verdict<Int?, Text>) {
   claim bytes.try_decode<Checked>(bytes.encode(verdict)) == verdict
   claim bytes.try_decode<Verdict<Int?, Text>>(bytes.encode(optional)) == optional
+  claim json.try_decode<Checked>(json.encode(verdict)) == verdict
+  claim json.try_decode<Verdict<Int?, Text>>(json.encode(optional)) == optional
 }
 
 // These give each call on verdicts any function, which may fail, so that its claims cover them all.

@@ -1,5 +1,6 @@
 // Sequences as values that are compared, printed and saved, seen as a user sees them.
 import bytes { Bytes }
+import format
 import json { Json }
 import nonempty { NonEmpty }
 import system { FakeLog }
@@ -117,4 +118,17 @@ test "JSON can't bring in an empty sequence inside another" {
 test "bytes are read as a sequence exactly when they hold an element" (points: List<Int>) {
   read_back = bytes.try_decode<Series>(bytes.encode(PlainSeries { points }))
   expect read_back?.points == NonEmpty.from_list(points)
+}
+
+fn shape_of<T: Json>() -> format.Shape { format.layout<T, json.Format>.shape() }
+
+// A sequence is a list with a test, which is that it isn't empty.
+fn checked_list_of<T: Json>() -> format.Shape { :checked(Box.of(shape_of<List<T>>()), none) }
+
+test "a schema shows a sequence as a list of its elements, and a group as a pair" {
+  expect shape_of<NonEmpty<Int>>() == checked_list_of<Int>()
+  expect shape_of<NonEmpty<Series>>() == checked_list_of<Series>()
+
+  pair = format.Shape.tuple([:text, checked_list_of<Int>()])
+  expect shape_of<nonempty.Group<Text, Int>>() == :checked(Box.of(pair), none)
 }

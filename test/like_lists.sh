@@ -1,0 +1,71 @@
+#!/bin/sh
+# Adds the package to a new project, and has the compiler judge each way of using JSON on each kind
+# of element. With a sequence or a group, it has to say just what it does with a list: the same
+# errors, and the same answer to whether anything counts as saved.
+set -eu
+
+package=$PWD
+project=$(mktemp -d)
+trap 'rm -rf "$project"' EXIT
+cd "$project"
+head -n 1 "$package/package.stet" > package.stet
+stet add "$package" acme/nonempty
+
+# In these, HELD stands for the type that holds the Items.
+elements='data Item { unit_price: Int }
+data Item is Json { unit_price: Int }
+type Item = Int??
+type Item { text: Text }\nItem is format.Confidential
+type Note { text: Text }\nNote is format.Confidential\ndata Item { note: Note, rest: Whole? = none }
+data Post { replies: HELD? = none }\nPost is Json { is_saved = true }\ntype Item = (Text, Post)'
+
+uses='type Whole = HELD
+data Whole is Json { held: HELD }
+data Whole is format.Coded { held: HELD }
+data Whole { held: HELD }\nWhole is Json { is_saved = true }
+data Whole { held: HELD }\nWhole is Json { casing = :camel }
+type Whole = one(Text) | many(HELD)\nWhole is Json { tag = :untagged }'
+
+# Prints what the compiler says of the program with the given holder, apart from where an error is.
+judge() {
+  cat > user.stet <<END
+import acme/nonempty { Group, NonEmpty }
+import format
+import json { Json }
+
+$(printf '%b\n' "$element" "$use" | sed "s/HELD/$1/")
+
+fn main() { Console.print(json.encode_deep(json.decode<Whole>("{Env.args()[0]}"))) }
+END
+  rm -rf saved
+  if ! stet check user.stet > report.txt 2>&1; then
+    sed -n 's/This is about `[^`]*`, inside `[^`]*`. //; s/^[^ ]* error: //p' report.txt | sort -u
+  elif stet accept user.stet > report.txt 2>&1; then
+    if [ -d saved ]; then echo "It has saved types."; else echo "It has no saved types."; fi
+  fi
+}
+
+# Takes one of the package's types, and the same thing made of a list.
+compare() {
+  said=$(judge "$1")
+  expected=$(judge "$2")
+  if [ -z "$expected" ] || [ "$said" != "$expected" ]; then
+    printf '%b\n' "$element" "$use"
+    printf '  With %s: %s\n' "$1" "$said" "$2" "$expected"
+    status=1
+  fi
+}
+
+# The loops split those two lists into lines.
+set -f
+IFS='
+'
+status=0
+for element in $elements; do
+  for use in $uses; do
+    compare 'NonEmpty<Item>' 'List<Item>'
+    compare 'Group<Int, Item>' '(Int, List<Item>)'
+  done
+done
+
+exit $status
