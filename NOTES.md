@@ -1,8 +1,7 @@
 # Notes
 
 ## Open questions
-- Which should give way when saving as bytes: the cost of a tree, or a server's store? Rules 15 and 16 can't both hold in Stet 55. To save without a copy, a type has to be written by hand, one line has to serve both files and stores, and a store refuses a row that holds such a type. That would lock servers out of their data, so bytes still copy, and a tree needs the `Frozen` that README.md shows. The other ways are to give up stores, or to make `NonEmpty<T>` just a `List<T> where it.size > 0`. That should save as a list does, and needs no vouching when an element changes, but it has no `items`, and emptying one would compile and then panic.
-- Is cheap JSON worth what it costs? Writing it by hand brings the limits that README.md lists under Saving. Three of them refuse a program that used to build, such as one with a sequence in an untagged variant, and only Stet's own packages can lift them. Deleting json_lines.stet would, and trees would then need `Frozen` for JSON too.
+None.
 
 ## Rules that must always hold
 1. I can never get hold of an empty sequence, whatever I call and whatever the functions that I pass do. That matters more than printing just as a list does.
@@ -19,8 +18,10 @@
 12. I can never get hold of a rejection with no problem, whatever I call or load.
 13. Trimming gives me the start of what I had, in the same order.
 14. When I trim a verdict, the problems kept and the number left out add up to the problems that there were.
-15. Saving costs about what it does with lists, however deeply my sequences nest. Bytes fall short of this, as the open question says.
-16. What I saved before comes back as it was, and nothing that I load gives me an empty sequence, group or rejection.
+15. A tree that's frozen as README.md shows costs about what lists do to save, as JSON and as bytes, in every kind of build.
+16. What I saved under any earlier release comes back as it was, and nothing that I load gives me an empty sequence, group or rejection.
+17. Where I use JSON, a sequence or a group builds if a list would, and my mistakes are refused as they would be with a list. Nothing counts as saved unless it would with a list, and I can prove that my sequence comes back.
+18. A store's rows can hold sequences, and emptying a sequence doesn't compile.
 
 ## Other rules
 - `group_by` lists the groups in the order in which their keys first appear, and each keeps its members in their order.

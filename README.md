@@ -260,6 +260,6 @@ Where the proofs stop:
 - Which calls a function gets when it has effects or fails, and what's returned then. tests/callbacks.tests and tests/sorting.tests compare each operation that takes a function with a list's, and have it fail at each call in turn. That includes that nothing has moved when `sort_with` fails. For verdicts, tests/verdicts.tests checks that a check is called once for each element, that no step is called after a rejection, and that a failure is passed on.
 - Comparing, printing, logging, changing an element in place, and saving as JSON or bytes, apart from what's proved above. That includes that anything comes back equal from JSON. No other format is tried. test/installed.sh checks that another project can print and save each public type.
 - Time. On a million elements, test/large.stet allows each operation on a sequence four times as long as a list takes for the same job. The elements are nearly always Ints, and for `chunks_by` the list's runs are copied too. It also allows `chunks_by`, `concat`, `reversed`, `sorted_by` and `sorted_with` four times as long on rows of 5,000 bytes as on rows of 50. It allows `check_each`, `map_problems`, `combine2` in a loop and a verdict's `trimmed_to` four times as long as doing the job by hand. It allows half a second to reject every other one of a million numbers, or to reject every third and keep the first 20.
-- The cost of saving. tests/trees.tests checks that JSON for a tree of any shape allocates no more than it does for lists. test/trees.sh allows a tree of 100,000 posts twice the memory of lists, in a development build and in Node, as JSON and, with `Frozen`, as bytes.
+- The cost of saving a frozen tree, as JSON and as bytes. tests/trees.tests allows one of any shape to allocate what lists do, and two copies of the tree. test/trees.sh allows one of up to 100,000 posts twice the memory of lists, in a development build and in Node.
 - Changes to a saved element. test/history.sh takes the step above from this page, and checks that old data then loads, and that a harmful change is still refused.
 - This page's advice. test/readme.sh takes the code from here, and tries the top two on series with gaps. It allows a running verdict in a field a second for 300,000 rows, and the first five of 200 long series 50 MB.

@@ -1,6 +1,6 @@
 #!/bin/sh
-# Adds the package to a new project, and saves a large tree there, in the builds that make every
-# copy that the code asks for: a development build, and an optimized one for Node.
+# Adds the package to a new project, and saves a large frozen tree there, in the builds that make
+# every copy that the code asks for: a development build, and an optimized one for Node.
 set -eu
 
 if ! env time -f '' node --version > /dev/null 2>&1; then
@@ -15,38 +15,42 @@ cd "$project"
 head -n 1 "$package/package.stet" > package.stet
 stet add "$package" acme/nonempty
 
-# Builds a program that saves 100 levels of posts, and prints the size. It's given a name, the type
-# of a post's replies, the code that makes those from `level` and the list `posts`, and the format.
+# Builds a program that saves a tree of posts, and prints the size. It's given a name, the type of a
+# post's replies, and the code that makes those from `level` and the list `posts`. The program's
+# arguments are the format, the number of levels, and the number of replies in each.
 build() {
   cat > "$1.stet" <<END
-import acme/nonempty { Group, NonEmpty }
+import acme/nonempty { Group, NonEmpty, Verdict }
 import bytes { Bytes }
 import json { Json }
 
 data Post is Json, Bytes { text: Text, replies: $2? = none }
+type Outcome = passed(Int) | rejected(List<Post>)
 
 fn sequence(take posts: List<Post>) -> NonEmpty<Post> {
   NonEmpty.from_list(posts) else panic("there's a post")
 }
 
-fn json_size(post: Post) -> Int { json.encode_deep(post).size }
+fn saved_size(post: Post, format: Str) -> Int {
+  if format == "json" { return json.encode_deep(post).size }
 
-fn bytes_size(post: Post) -> Int {
   var saved = List<u8>()
   bytes.encode_deep_to(post, edit saved)
   saved.size
 }
 
 fn main() {
-  width = Env.args()[0].to_int() else panic("the width is a number")
+  args = Env.args()
+  depth = args[1].to_int() else panic("the depth is a number")
+  width = args[2].to_int() else panic("the width is a number")
   var post = Post { text: "last" }
-  for level in 0..100 {
+  for level in 0..depth {
     var posts = List.filled_by(width, i => Post { text: "reply number {i}" })
     posts.insert(0, post)
     post = Post { text: "reply", replies: $3 }
   }
 
-  Console.print("{$4_size(post)}")
+  Console.print("{saved_size(post, "{args[0]}")}")
 }
 END
   stet build "$1.stet" --dev -o "$1" > report.txt 2>&1 || { cat report.txt; exit 1; }
@@ -62,31 +66,30 @@ peak() {
   cat peak.txt
 }
 
-# Compares the memory of two programs that have to save the same size, in both builds.
+# Compares the memory of two programs, in both builds. It's given their names, their arguments, and
+# the size that both have to save.
 compare() {
   for run in './%s' 'node js/%s.js'; do
-    used=$(peak "$3" $(printf "$run" "$1") 1000)
-    by_lists=$(peak "$3" $(printf "$run" "$2") 1000)
-    echo "$(printf "$run" "$1"): $used KB, against $by_lists KB with lists"
+    used=$(peak "$4" $(printf "$run" "$1") $3)
+    by_lists=$(peak "$4" $(printf "$run" "$2") $3)
+    echo "$(printf "$run" "$1") $3: $used KB, against $by_lists KB with lists"
     [ "$used" -le $((by_lists * 2)) ] || { echo "That's more than twice as much."; exit 1; }
   done
 }
 
-build lists 'List<Post>' 'posts' json
-build sequences 'NonEmpty<Post>' 'sequence(posts)' json
-compare sequences lists 2791915
-peak 58891915 node js/sequences.js 20000
+build lists 'List<Post>' 'posts'
+build sequences 'Frozen<NonEmpty<Post>>' 'Frozen.of(sequence(posts))'
+compare sequences lists 'json 100 1000' 2791915
+compare sequences lists 'bytes 100 1000' 1790411
+peak 58891915 node js/sequences.js json 100 20000
 
-build pairs '(Int, List<Post>)' '(level, posts)' json
-build groups 'Group<Int, Post>' 'Group { key: level, members: sequence(posts) }' json
-compare groups pairs 2792405
+build pairs '(Int, List<Post>)' '(level, posts)'
+build groups 'Frozen<Group<Int, Post>>' 'Frozen.of(Group { key: level, members: sequence(posts) })'
+compare groups pairs 'json 100 1000' 2792405
+compare groups pairs 'bytes 100 1000' 1790687
 
-# Bytes copy a sequence to save it, so README.md says to make that copy a shallow one.
-build list_bytes 'List<Post>' 'posts' bytes
-build frozen 'Frozen<NonEmpty<Post>>' 'Frozen.of(sequence(posts))' bytes
-compare frozen list_bytes 1790411
-
-build pair_bytes '(Int, List<Post>)' '(level, posts)' bytes
-build frozen_groups 'Frozen<Group<Int, Post>>' \
-  'Frozen.of(Group { key: level, members: sequence(posts) })' bytes
-compare frozen_groups pair_bytes "$(./pair_bytes 1000)"
+# With a variant at each level, bytes allow 84 levels, whether it holds a list or a sequence.
+build outcomes 'Outcome' 'Outcome.rejected(posts)'
+build verdicts 'Frozen<Verdict<Int, Post>>' 'Frozen.of(Verdict<Int, Post>.rejected(sequence(posts)))'
+compare verdicts outcomes 'json 100 1000' "$(./outcomes json 100 1000)"
+compare verdicts outcomes 'bytes 84 1000' "$(./outcomes bytes 84 1000)"

@@ -14,7 +14,19 @@ type Tree =
   | problems(Verdict<Int, Tree>)
   | rejection(Rejection<Tree>)
 
-Tree is Json
+Tree is Json, Bytes
+
+// The same tree, frozen as README.md shows.
+type FrozenTree =
+  | leaf(Text)
+  | sequence(Frozen<NonEmpty<FrozenTree>>)
+  | members(Frozen<Group<Int, FrozenTree>>)
+  | key(Frozen<Group<FrozenTree, Int>>)
+  | value(Frozen<Verdict<FrozenTree, Int>>)
+  | problems(Frozen<Verdict<Int, FrozenTree>>)
+  | rejection(Frozen<Rejection<FrozenTree>>)
+
+FrozenTree is Json, Bytes
 
 // The same tree, made of lists.
 type Plain =
@@ -26,7 +38,7 @@ type Plain =
   | problems(Outcome)
   | rejection(Problems)
 
-Plain is Json
+Plain is Json, Bytes
 
 type Outcome = passed(Plain) | rejected(List<Plain>)
 data Problems { problems: List<Plain> }
@@ -52,13 +64,26 @@ fn tree_of(levels: Levels) -> Tree {
   tree
 }
 
-test "a tree of any shape is saved as JSON as lists are, and allocates no more" (levels: Levels) {
+test "a tree of any shape is saved as lists are, whether or not it's frozen" (levels: Levels) {
   tree = tree_of(levels)
   text = json.encode_deep(tree)
   plain = json.decode<Plain>(text)
   expect json.encode_deep(plain) == text and json.decode<Tree>(text) == tree
-  expect sim.bytes_allocated(() => { _ = json.encode_deep(tree) })
-    <= sim.bytes_allocated(() => { _ = json.encode_deep(plain) })
+
+  frozen = json.decode<FrozenTree>(text)
+  expect json.encode_deep(frozen) == text
+  expect bytes_of(tree) == bytes_of(plain) and bytes_of(frozen) == bytes_of(plain)
+}
+
+test "saving a frozen tree copies it at most twice, however deep it is" (levels: Levels) {
+  text = json.encode_deep(tree_of(levels))
+  plain = json.decode<Plain>(text)
+  frozen = json.decode<FrozenTree>(text)
+  two_copies = 2 * sim.bytes_allocated(() => { _ = copy plain })
+  expect sim.bytes_allocated(() => { _ = json.encode_deep(frozen) })
+    <= sim.bytes_allocated(() => { _ = json.encode_deep(plain) }) + two_copies
+  expect sim.bytes_allocated(() => { _ = bytes_of(frozen) })
+    <= sim.bytes_allocated(() => { _ = bytes_of(plain) }) + two_copies
 }
 
 data Post is Bytes { text: Text, replies: NonEmpty<Post>? = none }
