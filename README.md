@@ -51,7 +51,7 @@ demo/main.stet is a longer example, which validates a form and scales a chart.
 - **A sequence compares, is logged and is saved as its list is,** apart from the differences below and under [Saving](#saving). JSON and the other formats refuse to read an empty one.
 - **A group is saved as a pair of its key and its members,** as in `[[1,[3,1]],[0,[2]]]`. That goes for a text key too, where JSON would write a list's groups as an object. A group with no members is refused.
 - **NaNs are treated as in a list.** `min` and `max` return a NaN if there is one, and `sort`, `sort_by`, `sorted` and `sorted_by` put them last. To get the range of a series with gaps, use `min_by(x => x)` and `max_by(x => x)`, which skip them. `<` isn't a valid comparison among NaNs, so with one, `sort_with` and `sorted_with` may leave even the other numbers out of order, and `min_with` and `max_with` may return it.
-- **Costs are a list's,** since a sequence is one. Conversions take constant time. They, `concat`, `reversed`, `trimmed_to`, `sorted`, `sorted_by`, `sorted_with`, `chunks_by` and `into_reduced` use up their input, and copy it first only if you use it again or don't own it. Saving a tree as bytes [is an exception](#saving).
+- **Costs are a list's,** since a sequence is one. Conversions take constant time. They, `concat`, `reversed`, `trimmed_to`, `sorted`, `sorted_by`, `sorted_with`, `chunks_by` and `into_reduced` use up their input, and copy it first only if you use it again or don't own it. Saving a tree that isn't frozen [is an exception](#saving).
 - **To reduce many texts to one, append to the result so far:** `reduce((take a, b) => { a += b; a })`, or use `items.join("")`. With `a + b` or `"{a}{b}"`, each step copies all the text so far, so 400,000 short words take about 25 seconds and not 2 ms.
 
 ## Where it differs from a list
@@ -63,25 +63,19 @@ In each case, `xs.items` or `xs.into_list()` gives you the list's behavior.
 - **Values that must be finished can't be reduced, trimmed or split into runs.** As in a list, they're sorted in place, by `sort_by` or `sort_with`.
 
 ## Saving
-**To save a tree as bytes, put its sequence, group or verdict in a `Frozen`,** as in `replies: Frozen<NonEmpty<Post>>?`. The bytes are the same, and they then cost about what lists do. Any format but JSON copies a sequence to save it, so without that, a development or JavaScript build copies the tree again at each level: 100 levels of 1,000 replies take 375 MB and not 14 MB. Optimized native and Wasm builds leave the copies out.
+Stet sees inside a sequence as it does a list. So it refuses the same mistakes, such as encoding a Confidential value, and counts nothing more as saved. A schema shows a sequence as a list of its elements, and you can prove that your own comes back from JSON, as in `claim json.try_decode<NonEmpty<Int>>(json.encode(xs)) == xs`.
 
-Sequences, groups and verdicts cost what lists do to save as JSON, however deeply they nest, in every kind of build. For that the package writes their JSON by hand, so Stet can't see inside it as it does a list's.
-- **A case of a `tag = :untagged` variant can't hold a sequence or a group directly.** Hold a `List<T> where it.size > 0`, which has the same JSON, and convert it with `from_list`.
-- **The elements of any sequence or group that you read from JSON count as a saved type,** even if it's only a request. So `stet release` asks for `stet accept`, and Stet's messages call them `Contents`. If you never saved them, answer a refused change with the `Contents:lost` that the error prints. That word doesn't say whose elements it gives up, so make such a change by itself.
-- **A tree's own list of replies may not be allowed as a whole JSON text.** That's when its elements only wrap a record that says `is_saved`, as `NonEmpty<(Text, Post)>` does if Post has a field of that type. The error says that NonEmpty "hasn't opted in to JSON". Save `items`, and load a List. As a field it's fine.
-- **A line that's for every format, as `is format.Coded` is, can't cover a sequence or a group.** Name the formats, as in `is Json, Bytes`.
-- **You can't prove that a sequence reads back from JSON,** and a schema that's made from your types shows one as any value.
-- **Some of your mistakes inside a sequence aren't refused when you build.** One is a record with no line under a `casing`. Another is a Confidential value in a tree, which panics when it's encoded.
+**To save a tree, in any format, put each of its sequences, groups and verdicts in a `Frozen`,** as in `replies: Frozen<NonEmpty<Post>>?`. The text and bytes are the same, and saving then costs about what it does with lists, in every kind of build. A format copies a sequence to save it, so without `Frozen`, a development or JavaScript build copies the tree again at each level: 100 levels of 1,000 replies take 375 MB, against 17 MB when they're frozen and 13 MB with lists. Optimized native and Wasm builds leave the copies out.
 
 ### Changing a saved element
 With a list, giving a saved element a new field with a default, or a new case, just builds. With a sequence, a group or a verdict's problems, the build is refused with `old-bytes`, since Stet takes any change to the element as a change to this package's code. Vouch for that code, and commit saved/. The errors print the command, with your program's file and one or both of these words:
 ```sh
 stet accept from_deps/acme_nonempty/nonempty.NonEmpty:same from_deps/acme_nonempty/nonempty.Group:same
 ```
-That's safe when the package itself hasn't changed, and your change is one that a list allows (`stet doc SCHEMAS`). Your element is still checked afterwards, so a new field with no default, a changed default or a dropped case is refused even then. But don't vouch for a narrower key in a group, such as a u8 for an Int, which gets through in bytes.
+That's safe when the package itself hasn't changed, and your change is one that a list allows (`stet doc SCHEMAS`). Your element is still checked afterwards, so a new field with no default, a changed default or a dropped case is refused even then. But don't vouch for a narrower key in a group, such as a u8 for an Int, which gets through.
 
 ### Moving from an earlier release
-Everything that you saved is read as it was, and is written with the same text and bytes. But if you've recorded saved types that hold a sequence, a group or a verdict, your build is refused once, until you vouch for this release. Update the package, change nothing else, and run one `stet accept` with all the `:same` words that the errors print. They may name your own records too. A program that meets one of the limits on JSON above needs the change that's given there.
+Everything that you saved is read as it was, and is written with the same text and bytes. But if you've recorded saved types that hold a sequence, a group or a verdict, your build is refused once, until you vouch for this release. Update the package, change nothing else, and run one `stet accept` with all the `:same` words that the errors print. They may name your own records too.
 
 ## Verdicts
 A `Verdict<T, P>` is either `:passed(value)` or `:rejected(problems)`, where the problems are a `NonEmpty<P>` of a type that you choose. Write a check for each field, and combine them.
@@ -235,9 +229,10 @@ For verdicts:
 - `reject`, `pass_unless`, `attempt` and `into_value` keep the value, or else every problem, in order.
 
 For saving and loading:
-- A sequence hands any format but JSON all its elements in order, and a group hands it its key too. Each keeps all that the format reads back, and refuses it only if there are no elements.
+- A sequence hands a format, such as JSON, all its elements in order, and a group hands it its key too. Each keeps all that the format reads back, and refuses it only if there are no elements.
+- A sequence of Ints comes back equal from JSON and from bytes.
 - Groups of Ints or of texts come back equal from bytes.
-- A verdict on an Int or an optional Int, with texts as its problems, comes back equal from bytes.
+- A verdict on an Int or an optional Int, with texts as its problems, comes back equal from JSON and from bytes.
 
 For memory, with Ints as the elements:
 - Reading an element, finding an extreme and `reduce` allocate nothing.
@@ -258,7 +253,8 @@ Where the proofs stop:
 - Other element types: records, optionals, borrows, and values that can't be copied or must be finished.
 - Where a sort puts NaNs.
 - Which calls a function gets when it has effects or fails, and what's returned then. tests/callbacks.tests and tests/sorting.tests compare each operation that takes a function with a list's, and have it fail at each call in turn. That includes that nothing has moved when `sort_with` fails. For verdicts, tests/verdicts.tests checks that a check is called once for each element, that no step is called after a rejection, and that a failure is passed on.
-- Comparing, printing, logging, changing an element in place, and saving as JSON or bytes, apart from what's proved above. That includes that anything comes back equal from JSON. No other format is tried. test/installed.sh checks that another project can print and save each public type.
+- Comparing, printing, logging, changing an element in place, and saving as JSON or bytes, apart from what's proved above. No other format is tried. test/installed.sh checks that another project can print and save each public type.
+- That Stet sees inside a sequence. test/like_lists.sh tries six uses of JSON on six kinds of element, and expects the errors and saved types that lists get. test/json_programs.sh builds, releases and proves some such programs, and tests/formats.tests checks the shape that a schema is made from.
 - Time. On a million elements, test/large.stet allows each operation on a sequence four times as long as a list takes for the same job. The elements are nearly always Ints, and for `chunks_by` the list's runs are copied too. It also allows `chunks_by`, `concat`, `reversed`, `sorted_by` and `sorted_with` four times as long on rows of 5,000 bytes as on rows of 50. It allows `check_each`, `map_problems`, `combine2` in a loop and a verdict's `trimmed_to` four times as long as doing the job by hand. It allows half a second to reject every other one of a million numbers, or to reject every third and keep the first 20.
 - The cost of saving a frozen tree, as JSON and as bytes. tests/trees.tests allows one of any shape to allocate what lists do, and two copies of the tree. test/trees.sh allows one of up to 100,000 posts twice the memory of lists, in a development build and in Node.
 - Changes to a saved element. test/history.sh takes the step above from this page, and checks that old data then loads, and that a harmful change is still refused.

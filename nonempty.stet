@@ -3,10 +3,9 @@
 
 pub module
 
-part json_lines, verdict
+part verdict
 
 import bytes { Bytes }
-import format { Features, Levels, Reader }
 import json { Json }
 
 must not panic
@@ -26,8 +25,9 @@ NonEmpty<T: Shown> is Shown {
   fn text(self) -> LogLine { "{@items}" }
 }
 
-// Every format writes a sequence as a plain list, and refuses to read an empty one. JSON does that
-// without this copy, in json_lines.stet.
+// Every format, such as JSON, writes a sequence as a plain list, and refuses to read an empty one.
+// A line that's written by hand would save the copy, but Stet's checks, proofs and stores can't see
+// inside one.
 pub NonEmpty<T: Copy + Owned> is StandIn {
   is_lossless = true
   rejection = "must have at least one element"

@@ -82,5 +82,5 @@ check_holder 'Verdict<Int, Item>' 'Verdict.reject(item)' NonEmpty
 
 format=json line='json.Json { is_saved = true }' loaded='saved.utf8_lossy()'
 check_holder 'NonEmpty<Item>' 'NonEmpty(item)' NonEmpty
-check_holder 'Group<Int, Item>' 'Group { key: 1, members: NonEmpty(item) }' Group
+check_holder 'Group<Int, Item>' 'Group { key: 1, members: NonEmpty(item) }' 'NonEmpty|Group'
 check_holder 'Verdict<Int, Item>' 'Verdict.reject(item)' NonEmpty

@@ -132,7 +132,7 @@ fn main() {
 END
 stet prove strict.stet || { echo "A program that must not panic can't trim to any limit."; exit 1; }
 
-# The JSON lines are written by hand, so they have to pass on what the compiler refuses in a list.
+# What the compiler refuses to save in a list, it has to refuse in a sequence or a group.
 # This takes a type, the function that saves it, and part of the error.
 refused() {
   cat > user.stet <<END
@@ -152,9 +152,6 @@ for holder in 'NonEmpty<' 'Group<Int, '; do
   refused "${holder}Unlined>" encode "\`Unlined\` hasn't opted in"
   refused "${holder}Int??>" encode 'null would mean both'
   refused "${holder}Post>" encode 'This type is recursive'
-
-  # This would be written and read without its records' versions.
-  refused "${holder}(Int, Post)>" encode_deep "hasn't opted in"
 done
 
 # These tests make their own sequences, so they can also run where the package is installed.

@@ -86,6 +86,15 @@ test "a sequence or a group of saved records has their versions, as a list does"
   check_upgraded<NonEmpty<(Int, Shelf)>>(`[[1,{"item":`, "}]]")
 }
 
+data Aisle { item: Item, aisles: NonEmpty<(Int, Aisle)>? = none }
+
+Aisle is Json { is_saved = true }
+
+test "a tree's own sequence has the versions of the saved records that its elements wrap" {
+  check_upgraded<NonEmpty<(Int, Aisle)>>(`[[1,{"item":`, "}]]")
+  check_upgraded<Group<Int, (Int, Aisle)>>(`[1,[[1,{"item":`, "}]]]")
+}
+
 test "a sequence of records that aren't marked as saved has no versions" {
   expect json.encode(NonEmpty(Item { price: 3 })) == `[{"price":3}]`
 }
