@@ -75,7 +75,17 @@ stet accept from_deps/acme_nonempty/nonempty.NonEmpty:same from_deps/acme_nonemp
 That's safe when the package itself hasn't changed, and your change is one that a list allows (`stet doc SCHEMAS`). Your element is still checked afterwards, so a new field with no default, a changed default or a dropped case is refused even then. But don't vouch for a narrower key in a group, such as a u8 for an Int, which gets through.
 
 ### Moving from an earlier release
-Everything that you saved is read as it was, and is written with the same text and bytes. But if you've recorded saved types that hold a sequence, a group or a verdict, your build is refused once, until you vouch for this release. Update the package, change nothing else, and run one `stet accept` with all the `:same` words that the errors print. They may name your own records too.
+Everything that you saved is read as it was, and is written with the same text and bytes. There's nothing to run unless you recorded your saved types under the last release, which is the one with json_lines.stet. If you did, update the package, **change nothing else,** run this at your project's top, and commit saved/:
+```sh
+stet accept $(stet accept 2>&1 | grep -oE '[^ ]+(:same|nonempty\.Contents:lost)' | sort -u)
+```
+That gives one `stet accept` two kinds of word from its own errors. The `:same` words vouch for the package's types and for yours that hold them, so a harmful change that you made at the same time could get through. `Contents:lost` drops a name that the last release recorded, and loses no data. Don't use any other `:lost` that the errors offer. Back up a server's store first, since your older build won't open it afterwards.
+
+The last release also let through what a list doesn't. If you saved JSON under it, keep that text readable like this:
+- **If a record with no line is now refused under a `casing`,** give it a plain `is Json` before you run the command. Its names were saved as they're declared, so with a `casing` of its own they wouldn't be found.
+- **If an `upgrade` is now refused because it "would never be called",** delete it and its `version` before you run the command. Your text was saved without versions, so if you added `is_saved`, even your newest records would be upgraded.
+
+As with a list, changes to the elements of JSON that isn't marked as saved are no longer checked.
 
 ## Verdicts
 A `Verdict<T, P>` is either `:passed(value)` or `:rejected(problems)`, where the problems are a `NonEmpty<P>` of a type that you choose. Write a check for each field, and combine them.
@@ -258,4 +268,5 @@ Where the proofs stop:
 - Time. On a million elements, test/large.stet allows each operation on a sequence four times as long as a list takes for the same job. The elements are nearly always Ints, and for `chunks_by` the list's runs are copied too. It also allows `chunks_by`, `concat`, `reversed`, `sorted_by` and `sorted_with` four times as long on rows of 5,000 bytes as on rows of 50. It allows `check_each`, `map_problems`, `combine2` in a loop and a verdict's `trimmed_to` four times as long as doing the job by hand. It allows half a second to reject every other one of a million numbers, or to reject every third and keep the first 20.
 - The cost of saving a frozen tree, as JSON and as bytes. tests/trees.tests allows one of any shape to allocate what lists do, and two copies of the tree. test/trees.sh allows one of up to 100,000 posts twice the memory of lists, in a development build and in Node.
 - Changes to a saved element. test/history.sh takes the step above from this page, and checks that old data then loads, and that a harmful change is still refused.
+- Moving from the last release. test/moving.sh takes that step from this page too, and checks the same for data and saved types that the last release wrote.
 - This page's advice. test/readme.sh takes the code from here, and tries the top two on series with gaps. It allows a running verdict in a field a second for 300,000 rows, and the first five of 200 long series 50 MB.

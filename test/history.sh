@@ -16,7 +16,7 @@ stop() {
   exit 1
 }
 
-words=$(sed -n 's/^stet accept //p' "$package/README.md")
+words=$(sed -n '/^### Changing/,/^##/s/^stet accept //p' "$package/README.md")
 [ -n "$words" ] || { echo "README.md gives no step for a change to an element."; exit 1; }
 
 # Writes a program whose element is the given declaration. It prints its saved data in hex, or loads

@@ -1,0 +1,80 @@
+#!/bin/sh
+# Moves a project to this release from the one that had json_lines.stet, by README.md's step. What
+# it saved has to load as it was, and a harmful change to an element still has to be refused.
+#
+# test/moving_saved is what `stet accept` wrote for this program under that release, and the texts
+# in the program are what it saved there.
+set -eu
+
+package=$PWD
+project=$(mktemp -d)
+trap 'rm -rf "$project"' EXIT
+cd "$project"
+head -n 1 "$package/package.stet" > package.stet
+stet add "$package" acme/nonempty
+mkdir src
+
+stop() {
+  echo "$1"
+  cat report.txt
+  exit 1
+}
+
+# Writes the program, with the given fields in its item.
+write() {
+  cat > src/main.stet <<END
+import acme/nonempty { Group, NonEmpty, Verdict }
+import bytes { Bytes }
+import codec
+import json { Json }
+
+data Item { $1 }
+data Stock { items: NonEmpty<Item> }
+data Report { group: Group<Int, Item>, verdict: Verdict<Int, Item> }
+data Request is Json { names: NonEmpty<Text> }
+
+Stock is Json, Bytes { is_saved = true }
+Report is Json, Bytes { is_saved = true }
+
+fn load<T: Json + Bytes<bytes.Anywhere> + Equal + Owned>(text: Str, hex: Str) -> T {
+  value = json.decode<T>(text)
+  saved = codec.from_hex(hex) else panic("that isn't hex")
+  if bytes.try_decode<T>(saved) != value { panic("the bytes load as another value") }
+  if json.encode(value) != text or bytes.encode(value) != saved { panic("it's saved differently") }
+  value
+}
+
+fn main() {
+  stock = load<Stock>(\`{"items":[{"name":"a"}]}\`, "81f609a101df304161")
+  report = load<Report>(
+    \`{"group":[1,[{"name":"b"}]],"verdict":{"rejected":[{"name":"c"}]}}\`,
+    "823541d68b6201a101df304162c1389ea101df304163",
+  )
+
+  _ = json.decode<Request>(\`{"names":["d"]}\`)
+  Console.print("{stock.items} {report.group.members} {report.verdict}")
+}
+END
+}
+
+write 'name: Text'
+cp -R "$package/test/moving_saved" saved
+
+# Prints the command in the section of README.md whose title starts with the given word.
+step_for() {
+  sed -n "/^### $1/,/^##/p" "$package/README.md" | grep '^stet accept '
+}
+
+sh -c "$(step_for Moving)" > report.txt 2>&1 || stop "README.md's step was refused."
+loaded=$(stet run 2> report.txt) || stop "Old data didn't load."
+[ "$loaded" = '[Item { name: "a" }] [Item { name: "b" }] rejected([Item { name: "c" }])' ] \
+  || stop "Old data loaded as $loaded."
+
+write 'name: Text, count: Int'
+for command in "$(step_for Changing)" 'stet check'; do
+  if $command > report.txt 2>&1; then stop "A harmful change got through: $command"; fi
+  grep -q 'error: old-bytes: `Item.count` is new' report.txt || stop "The error should be about Item."
+done
+
+write 'name: Text, count: Int = 1'
+$(step_for Changing) > report.txt 2>&1 || stop "A harmless change was refused."
