@@ -154,6 +154,29 @@ for holder in 'NonEmpty<' 'Group<Int, '; do
   refused "${holder}Post>" encode 'This type is recursive'
 done
 
+# A store refuses a row that holds a type whose bytes are written by hand.
+cat > user.stet <<'END'
+import acme/nonempty { Group, NonEmpty, Verdict }
+import server/saved_state
+import server/store
+
+data Row { tags: NonEmpty<Text>, group: Group<Int, Text>, verdict: Verdict<Int, Text> }
+type State { rows: store.Table<Int, Row> = store.Table() }
+
+State is store.Tables
+
+State is saved_state.Stored {
+  fn rules(_before: State, _after: State, edit _tx: saved_state.Tx) {}
+}
+
+const database = saved_state.Database<State>.new()
+
+fn main() {
+  with saved_state.Store = database.open() { Console.print("{database.state().rows.has(1)}") }
+}
+END
+stet check user.stet || { echo "A store's rows can't hold the package's types."; exit 1; }
+
 # These tests make their own sequences, so they can also run where the package is installed.
 for name in elements loading saved_groups signup trimming verdicts verdict_formats; do
   sed 's|^import nonempty|import acme/nonempty|' "$package/tests/$name.tests" > "$name.tests"
