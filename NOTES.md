@@ -20,7 +20,7 @@ None.
 14. When I trim a verdict, the problems kept and the number left out add up to the problems that there were.
 15. A tree that's frozen as README.md shows costs about what lists do to save, as JSON and as bytes, in every kind of build.
 16. What I saved under any earlier release comes back as it was, and nothing that I load gives me an empty sequence, group or rejection.
-17. Where I use JSON, a sequence or a group builds if a list would, and my mistakes are refused as they would be with a list. Nothing counts as saved unless it would with a list, and I can prove that my sequence comes back.
+17. Where I use JSON, a sequence or a group builds if a list would, and my mistakes are refused as they would be with a list, apart from the differences that README.md lists. Nothing counts as saved unless it would with a list, and I can prove that my sequence comes back.
 18. A store's rows can hold sequences, and emptying a sequence doesn't compile.
 
 ## Other rules
