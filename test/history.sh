@@ -1,23 +1,9 @@
 #!/bin/sh
 # Adds the package to a new project, records its saved types, and changes an element. After the step
 # that README.md gives, a harmless change has to build and load old data, and a harmful one mustn't.
-set -eu
+. test/helpers.sh
 
-package=$PWD
-project=$(mktemp -d)
-trap 'rm -rf "$project"' EXIT
-cd "$project"
-head -n 1 "$package/package.stet" > package.stet
-stet add "$package" acme/nonempty
-
-stop() {
-  echo "$format, $holder: $1"
-  cat report.txt
-  exit 1
-}
-
-words=$(sed -n '/^### Changing/,/^##/s/^stet accept //p' "$package/README.md")
-[ -n "$words" ] || { echo "README.md gives no step for a change to an element."; exit 1; }
+step=$(readme_block 'nonempty.NonEmpty:same')
 
 # Writes a program whose element is the given declaration. It prints its saved data in hex, or loads
 # the hex that it's given and prints that.
@@ -47,28 +33,28 @@ END
 # Takes the element and a value of it, the element after a harmless change, how that old value then
 # prints, and the element after a harmful change with a value of it.
 check_changes() {
+  trying="$format, $holder, $1"
   rm -rf saved before
   write "$1" "$2"
-  stet accept user.stet > report.txt 2>&1 || stop "The saved types weren't recorded."
+  quietly stet accept user.stet || stop "The saved types weren't recorded."
   old=$(stet run user.stet 2> report.txt) || stop "Nothing was saved."
   cp -R saved before
 
   write "$3" "$2"
-  stet accept user.stet $vouch > report.txt 2>&1 || stop "A harmless change was refused: $3"
-  stet run user.stet -- "$old" > report.txt 2>&1 || stop "Old data didn't load as: $3"
+  quietly stet accept user.stet $vouch || stop "A harmless change was refused: $3"
+  quietly stet run user.stet -- "$old" || stop "Old data didn't load as: $3"
   grep -qF "[$4]" report.txt || stop "Old data should have loaded as $4."
 
   rm -rf saved
   mv before saved
   write "$5" "$6"
-  if stet accept user.stet $vouch > report.txt 2>&1; then stop "A harmful change got through: $5"; fi
-  grep -q 'error: old-bytes: .*`Item\.' report.txt || stop "The error should be about Item."
+  refused 'error: old-bytes: .*`Item\.' stet accept user.stet $vouch
 }
 
 # Takes the type that holds the element, a value of it, and the types that the errors name.
 check_holder() {
   holder=$1 value=$2
-  vouch=$(echo "$words" | tr ' ' '\n' | grep -E "\.($3):same")
+  vouch=$(echo "$step" | tr ' ' '\n' | grep -E "\.($3):same")
   check_changes 'data Item { name: Text }' 'Item { name: "a" }' \
     'data Item { name: Text, count: Int = 1 }' 'Item { name: "a", count: 1 }' \
     'data Item { name: Text, count: Int }' 'Item { name: "a", count: 1 }'

@@ -1,14 +1,7 @@
 #!/bin/sh
 # Adds the package to a new project, and checks what a .tests file here can't. Stet prints a record
 # by its parts only until its package is installed, and proves a guard again for a user's functions.
-set -eu
-
-package=$PWD
-project=$(mktemp -d)
-trap 'rm -rf "$project"' EXIT
-cd "$project"
-head -n 1 "$package/package.stet" > package.stet
-stet add "$package" acme/nonempty
+. test/helpers.sh
 
 # A type that can't be printed hides every field of a failure that holds it, with no warning. So
 # each public type has to be printable when what it holds is. It has to be saved too, as a list's
@@ -16,7 +9,7 @@ stet add "$package" acme/nonempty
 types=$(sed -nE 's/^pub (unique )?(type|data) ([A-Za-z0-9]+(<[^>]*>)?).*/\3/p' \
   "$package/nonempty.stet" "$package/verdict.stet" \
   | sed -E 's/([<,]) *[A-Z][^,>]*/\1Text/g')
-[ -n "$types" ] || { echo "No public types were found."; exit 1; }
+[ -n "$types" ] || stop "No public types were found."
 
 for type in $types; do
   cat > user.stet <<END
@@ -24,7 +17,7 @@ import acme/nonempty
 
 pub fn log(value: nonempty.$type) { Log.line("got {value}") }
 END
-  stet check user.stet || { echo "A user can't print a $type."; exit 1; }
+  quietly stet check user.stet || stop "A user can't print a $type."
 
   cat > user.stet <<END
 import acme/nonempty
@@ -36,7 +29,7 @@ pub data Saved is Json, Bytes { value: nonempty.$type }
 pub fn through_json(saved: Saved) -> Saved? { json.try_decode<Saved>(json.encode(saved)) }
 pub fn through_bytes(saved: Saved) -> Saved? { bytes.try_decode<Saved>(bytes.encode(saved)) }
 END
-  stet check user.stet || { echo "A user can't save a $type."; exit 1; }
+  quietly stet check user.stet || stop "A user can't save a $type."
 done
 
 cat > signup.stet <<'END'
@@ -52,11 +45,9 @@ fn main() {
 END
 
 expected='error: Rejected { form: "signup", problems: [Group { key: "name", members: [Problem { field: "name" }] }] }'
-logged=$(stet run signup.stet 2>&1 | grep '^error:' || true)
-if [ "$logged" != "$expected" ]; then
-  echo "A failure that holds groups should be logged in full, but the log has: $logged"
-  exit 1
-fi
+refused '^error:' stet run signup.stet
+[ "$(grep '^error:' report.txt)" = "$expected" ] \
+  || stop "A failure that holds groups should be logged in full."
 
 cat > asking.stet <<'END'
 import acme/nonempty { NonEmpty, Verdict }
@@ -67,11 +58,9 @@ fn main() {
 END
 
 expected='error: Rejection { problems: ["name is missing", "age is under 18"] }'
-logged=$(stet run asking.stet 2>&1 | grep '^error:' || true)
-if [ "$logged" != "$expected" ]; then
-  echo "A rejection that ends a program should be logged in full, but the log has: $logged"
-  exit 1
-fi
+refused '^error:' stet run asking.stet
+[ "$(grep '^error:' report.txt)" = "$expected" ] \
+  || stop "A rejection that ends a program should be logged in full."
 
 # A split that left a guard for some keys would stop this program from building.
 cat > strict.stet <<'END'
@@ -89,7 +78,7 @@ fn main() {
   Log.line("{runs}")
 }
 END
-stet prove strict.stet || { echo "A program that must not panic can't split by any key."; exit 1; }
+quietly stet prove strict.stet || stop "A program that must not panic can't split by any key."
 
 # The same goes for the calls that make a sequence from what a user's function returns.
 cat > strict.stet <<'END'
@@ -115,7 +104,7 @@ fn main() {
   Log.line("{both.into_value()}")
 }
 END
-stet prove strict.stet || { echo "A program that must not panic can't use any check."; exit 1; }
+quietly stet prove strict.stet || stop "A program that must not panic can't use any check."
 
 # A limit may be any number that a program works out, with nothing to prove about it.
 cat > strict.stet <<'END'
@@ -130,11 +119,12 @@ fn main() {
   Log.line("{numbers.trimmed_to(lines_left).max()} {shown} {left_out}")
 }
 END
-stet prove strict.stet || { echo "A program that must not panic can't trim to any limit."; exit 1; }
+quietly stet prove strict.stet || stop "A program that must not panic can't trim to any limit."
 
 # What the compiler refuses to save in a list, it has to refuse in a sequence or a group.
-# This takes a type, the function that saves it, and part of the error.
-refused() {
+# This takes a type, and part of the error.
+check_unsavable() {
+  trying=$1
   cat > user.stet <<END
 import acme/nonempty { Group, NonEmpty }
 import json { Json }
@@ -143,15 +133,16 @@ pub data Unlined { count: Int }
 pub data Post { replies: NonEmpty<(Int, Post)>? = none, group: Group<Int, (Int, Post)>? = none }
 pub Post is Json { is_saved = true }
 
-pub fn save(value: $1) -> Text { json.$2(value) }
+pub fn save(value: $1) -> Text { json.encode(value) }
 END
-  stet check user.stet 2>&1 | grep -qF "$3" || { echo "Saving a $1 should get: $3"; exit 1; }
+  refused "$2" stet check user.stet
+  trying=
 }
 
 for holder in 'NonEmpty<' 'Group<Int, '; do
-  refused "${holder}Unlined>" encode "\`Unlined\` hasn't opted in"
-  refused "${holder}Int??>" encode 'null would mean both'
-  refused "${holder}Post>" encode 'This type is recursive'
+  check_unsavable "${holder}Unlined>" "\`Unlined\` hasn't opted in"
+  check_unsavable "${holder}Int??>" 'null would mean both'
+  check_unsavable "${holder}Post>" 'This type is recursive'
 done
 
 # A store refuses a row that holds a type whose bytes are written by hand.
@@ -175,7 +166,7 @@ fn main() {
   with saved_state.Store = database.open() { Console.print("{database.state().rows.has(1)}") }
 }
 END
-stet check user.stet || { echo "A store's rows can't hold the package's types."; exit 1; }
+quietly stet check user.stet || stop "A store's rows can't hold the package's types."
 
 # These tests make their own sequences, so they can also run where the package is installed.
 for name in elements loading saved_groups signup trimming verdicts verdict_formats; do

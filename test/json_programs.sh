@@ -1,21 +1,7 @@
 #!/bin/sh
 # Adds the package to a new project, and checks which programs that use JSON can be built, released
 # and proved there. A .tests file can't do this, since it has to compile.
-set -eu
-
-package=$PWD
-project=$(mktemp -d)
-trap 'rm -rf "$project"' EXIT
-cd "$project"
-head -n 1 "$package/package.stet" > package.stet
-stet add "$package" acme/nonempty
-
-status=0
-complain() {
-  echo "$1"
-  cat report.txt
-  status=1
-}
+. test/helpers.sh
 
 cat > holders.tests <<'END'
 import acme/nonempty { Group, NonEmpty }
@@ -62,7 +48,7 @@ test "a tree's own sequence of authors and saved posts is a whole JSON text" {
   expect json.decode<NonEmpty<(Text, Post)>>(text) == replies
 }
 END
-stet test holders.tests > report.txt 2>&1 || complain "A sequence should fit where a list does."
+quietly stet test holders.tests || stop "A sequence should fit where a list does."
 rm holders.tests
 
 # Writes a program that only reads an order, whose lines have the given fields.
@@ -82,24 +68,16 @@ END
 
 mkdir src
 write_request 'sku: Text'
-stet release -o out/request > report.txt 2>&1 && [ "$(out/request)" = a ] \
-  || complain "A request should be released with no saved types to record."
+quietly stet release -o out/request && [ "$(out/request)" = a ] \
+  || stop "A request should be released with no saved types to record."
 
 # A project may run this for its other types, and it mustn't record the request.
 stet accept
 write_request 'sku: Text, count: Int'
-stet check > report.txt 2>&1 || complain "A request should be free to gain a field."
+quietly stet check || stop "A request should be free to gain a field."
 rm -rf saved src
 
-# Checks that the program on standard input is refused, with an error that has the given words.
-refused() {
-  cat > user.stet
-  if stet check user.stet > report.txt 2>&1 || ! grep -q "error: refused: .*$1" report.txt; then
-    complain "A mistake should be refused with: $1"
-  fi
-}
-
-refused 'this holds a record that has no line' <<'END'
+cat > user.stet <<'END'
 import acme/nonempty { NonEmpty }
 import json { Json }
 
@@ -110,8 +88,9 @@ Order is Json { casing = :camel }
 
 fn main() { Console.print(json.encode(Order { order_lines: NonEmpty(Line { unit_price: 3 }) })) }
 END
+refused 'error: refused: .*this holds a record that has no line' stet check user.stet
 
-refused 'Confidential' <<'END'
+cat > user.stet <<'END'
 import acme/nonempty { NonEmpty }
 import format
 import json { Json }
@@ -128,6 +107,7 @@ fn main() {
   Console.print(json.encode_deep(Post { replies: NonEmpty(reply) }))
 }
 END
+refused 'error: refused: .*Confidential' stet check user.stet
 
 cat > user.stet <<'END'
 import acme/nonempty { NonEmpty }
@@ -137,6 +117,4 @@ pub proof fn my_sequence_comes_back(numbers: NonEmpty<Int>) {
   claim json.try_decode<NonEmpty<Int>>(json.encode(numbers)) == numbers
 }
 END
-stet prove user.stet > report.txt 2>&1 || complain "A user should prove that a sequence comes back."
-
-exit $status
+quietly stet prove user.stet || stop "A user should prove that a sequence comes back."

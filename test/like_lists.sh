@@ -2,14 +2,7 @@
 # Adds the package to a new project, and has the compiler judge each way of using JSON on each kind
 # of element. With a sequence or a group, it has to say just what it does with a list: the same
 # errors, and the same answer to whether anything counts as saved.
-set -eu
-
-package=$PWD
-project=$(mktemp -d)
-trap 'rm -rf "$project"' EXIT
-cd "$project"
-head -n 1 "$package/package.stet" > package.stet
-stet add "$package" acme/nonempty
+. test/helpers.sh
 
 # In these, HELD stands for the type that holds the Items.
 elements='data Item { unit_price: Int }
@@ -38,9 +31,9 @@ $(printf '%b\n' "$element" "$use" | sed "s/HELD/$1/")
 fn main() { Console.print(json.encode_deep(json.decode<Whole>("{Env.args()[0]}"))) }
 END
   rm -rf saved
-  if ! stet check user.stet > report.txt 2>&1; then
+  if ! quietly stet check user.stet; then
     sed -n 's/This is about `[^`]*`, inside `[^`]*`. //; s/^[^ ]* error: //p' report.txt | sort -u
-  elif stet accept user.stet > report.txt 2>&1; then
+  elif quietly stet accept user.stet; then
     if [ -d saved ]; then echo "It has saved types."; else echo "It has no saved types."; fi
   fi
 }

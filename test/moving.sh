@@ -4,21 +4,10 @@
 #
 # test/moving_saved is what `stet accept` wrote for this program under that release, and the texts
 # in the program are what it saved there.
-set -eu
+. test/helpers.sh
 
-package=$PWD
-project=$(mktemp -d)
-trap 'rm -rf "$project"' EXIT
-cd "$project"
-head -n 1 "$package/package.stet" > package.stet
-stet add "$package" acme/nonempty
-mkdir src
-
-stop() {
-  echo "$1"
-  cat report.txt
-  exit 1
-}
+moving_step=$(readme_block 'Contents:lost')
+changing_step=$(readme_block 'nonempty.NonEmpty:same')
 
 # Writes the program, with the given fields in its item.
 write() {
@@ -57,24 +46,16 @@ fn main() {
 END
 }
 
+mkdir src
 write 'name: Text'
 cp -R "$package/test/moving_saved" saved
 
-# Prints the command in the section of README.md whose title starts with the given word.
-step_for() {
-  sed -n "/^### $1/,/^##/p" "$package/README.md" | grep '^stet accept '
-}
-
-sh -c "$(step_for Moving)" > report.txt 2>&1 || stop "README.md's step was refused."
-loaded=$(stet run 2> report.txt) || stop "Old data didn't load."
-[ "$loaded" = '[Item { name: "a" }] [Item { name: "b" }] rejected([Item { name: "c" }])' ] \
-  || stop "Old data loaded as $loaded."
+quietly sh -c "$moving_step" || stop "README.md's step was refused."
+prints '[Item { name: "a" }] [Item { name: "b" }] rejected([Item { name: "c" }])' stet run
 
 write 'name: Text, count: Int'
-for command in "$(step_for Changing)" 'stet check'; do
-  if $command > report.txt 2>&1; then stop "A harmful change got through: $command"; fi
-  grep -q 'error: old-bytes: `Item.count` is new' report.txt || stop "The error should be about Item."
-done
+refused 'error: old-bytes: `Item.count` is new' sh -c "$changing_step"
+refused 'error: old-bytes: `Item.count` is new' stet check
 
 write 'name: Text, count: Int = 1'
-$(step_for Changing) > report.txt 2>&1 || stop "A harmless change was refused."
+quietly sh -c "$changing_step" || stop "A harmless change was refused."

@@ -1,21 +1,9 @@
 #!/bin/sh
 # Adds the package to a new project, and tries the ways that README.md advises, as they're written
 # there.
-set -eu
+. test/helpers.sh
 
-package=$PWD
-project=$(mktemp -d)
-trap 'rm -rf "$project"' EXIT
-cd "$project"
-head -n 1 "$package/package.stet" > package.stet
-stet add "$package" acme/nonempty
-
-stop() {
-  echo "$1"
-  exit 1
-}
-
-top_two=$(sed -n 's/.*"{\(.*sorted.*trimmed_to(2)\)}".*/\1/p' "$package/README.md")
+top_two=$(readme_block '{series.sorted' | sed -n 's/.*"{\(.*sorted.*trimmed_to(2)\)}".*/\1/p')
 [ -n "$top_two" ] || stop "README.md doesn't show how to get the top two."
 
 cat > top.tests <<END
@@ -41,12 +29,8 @@ stet test top.tests
 
 # Writes the example that has the given text to a file, without its main, so that it can get another.
 example() {
-  awk -v wanted="$1" '
-    /^```stet/ { code = ""; is_inside = 1; next }
-    /^```/ && is_inside { is_inside = 0; if (index(code, wanted)) printf "%s", code }
-    is_inside { code = code $0 "\n" }
-  ' "$package/README.md" | sed '/^fn main/,/^}/d' > "$2"
-  [ -s "$2" ] || stop "README.md has no example with: $1"
+  readme_block "$1" > example.txt
+  sed '/^fn main/,/^}/d' example.txt > "$2"
 }
 
 example 'fn Report.add(' report.stet
@@ -119,11 +103,7 @@ test "taking the first five costs no more for a long sequence" {
 END
 stet test first.tests
 
-if ! env time -f '' true > /dev/null 2>&1; then
-  echo "Measuring memory needs GNU time." | tee "${SKIP_FILE:-/dev/null}"
-  exit 0
-fi
-
+measured true || skip "Measuring memory needs GNU time."
 stet build first.stet --dev -o first
-env time -f %M -o peak.txt ./first
+measured ./first
 [ "$(cat peak.txt)" -lt 50000 ] || stop "The first five of 200 series took $(cat peak.txt) KB."

@@ -1,19 +1,9 @@
 #!/bin/sh
 # Adds the package to a new project, and saves a large frozen tree there, in the builds that make
 # every copy that the code asks for: a development build, and an optimized one for Node.
-set -eu
+. test/helpers.sh
 
-if ! env time -f '' node --version > /dev/null 2>&1; then
-  echo "This needs Node and GNU time." | tee "${SKIP_FILE:-/dev/null}"
-  exit 0
-fi
-
-package=$PWD
-project=$(mktemp -d)
-trap 'rm -rf "$project"' EXIT
-cd "$project"
-head -n 1 "$package/package.stet" > package.stet
-stet add "$package" acme/nonempty
+quietly measured node --version || skip "This needs Node and GNU time."
 
 # Builds a program that saves a tree of posts, and prints the size. It's given a name, the type of a
 # post's replies, and the code that makes those from `level` and the list `posts`. The program's
@@ -53,27 +43,20 @@ fn main() {
   Console.print("{saved_size(post, "{args[0]}")}")
 }
 END
-  stet build "$1.stet" --dev -o "$1" > report.txt 2>&1 || { cat report.txt; exit 1; }
-  stet build "$1.stet" --js js > report.txt 2>&1 || { cat report.txt; exit 1; }
-}
-
-# Runs a command that has to print the given size, and prints its peak memory in KB.
-peak() {
-  expected=$1
-  shift
-  size=$(env time -f %M -o peak.txt "$@") || { echo "$* failed." >&2; exit 1; }
-  [ "$size" = "$expected" ] || { echo "$* saved $size bytes, and not $expected." >&2; exit 1; }
-  cat peak.txt
+  quietly stet build "$1.stet" --dev -o "$1" || stop "$1.stet wasn't built."
+  quietly stet build "$1.stet" --js js || stop "$1.stet wasn't built."
 }
 
 # Compares the memory of two programs, in both builds. It's given their names, their arguments, and
 # the size that both have to save.
 compare() {
   for run in './%s' 'node js/%s.js'; do
-    used=$(peak "$4" $(printf "$run" "$1") $3)
-    by_lists=$(peak "$4" $(printf "$run" "$2") $3)
+    prints "$4" measured $(printf "$run" "$1") $3
+    used=$(cat peak.txt)
+    prints "$4" measured $(printf "$run" "$2") $3
+    by_lists=$(cat peak.txt)
     echo "$(printf "$run" "$1") $3: $used KB, against $by_lists KB with lists"
-    [ "$used" -le $((by_lists * 2)) ] || { echo "That's more than twice as much."; exit 1; }
+    [ "$used" -le $((by_lists * 2)) ] || stop "That's more than twice as much."
   done
 }
 
@@ -81,7 +64,7 @@ build lists 'List<Post>' 'posts'
 build sequences 'Frozen<NonEmpty<Post>>' 'Frozen.of(sequence(posts))'
 compare sequences lists 'json 100 1000' 2791915
 compare sequences lists 'bytes 100 1000' 1790411
-peak 58891915 node js/sequences.js json 100 20000
+prints 58891915 measured node js/sequences.js json 100 20000
 
 build pairs '(Int, List<Post>)' '(level, posts)'
 build groups 'Frozen<Group<Int, Post>>' 'Frozen.of(Group { key: level, members: sequence(posts) })'
