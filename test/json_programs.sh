@@ -1,6 +1,6 @@
 #!/bin/sh
-# Adds the package to a new project, and checks which programs that use JSON can be built, released
-# and proved there. A .tests file can't do this, since it has to compile.
+# Checks that programs which use JSON are released and proved as they would be with lists. Those
+# that have to be refused are in json_refusals.sh.
 . test/helpers.sh
 
 cat > holders.tests <<'END'
@@ -76,38 +76,6 @@ stet accept
 write_request 'sku: Text, count: Int'
 quietly stet check || stop "A request should be free to gain a field."
 rm -rf saved src
-
-cat > user.stet <<'END'
-import acme/nonempty { NonEmpty }
-import json { Json }
-
-data Line { unit_price: Int }
-data Order { order_lines: NonEmpty<Line> }
-
-Order is Json { casing = :camel }
-
-fn main() { Console.print(json.encode(Order { order_lines: NonEmpty(Line { unit_price: 3 }) })) }
-END
-refused 'error: refused: .*this holds a record that has no line' stet check user.stet
-
-cat > user.stet <<'END'
-import acme/nonempty { NonEmpty }
-import format
-import json { Json }
-
-type Note { text: Text }
-
-Note is format.Confidential
-
-data Reply { note: Note, post: Post }
-data Post is Json { replies: NonEmpty<Reply>? = none }
-
-fn main() {
-  reply = Reply { note: Note { text: "private" }, post: Post {} }
-  Console.print(json.encode_deep(Post { replies: NonEmpty(reply) }))
-}
-END
-refused 'error: refused: .*Confidential' stet check user.stet
 
 cat > user.stet <<'END'
 import acme/nonempty { NonEmpty }

@@ -1,6 +1,6 @@
 #!/bin/sh
-# Adds the package to a new project, and saves a large frozen tree there, in the builds that make
-# every copy that the code asks for: a development build, and an optimized one for Node.
+# Compares the memory that it takes to save a large frozen tree with what lists take, in the builds
+# that make every copy that the code asks for: a development build, and an optimized one for Node.
 . test/helpers.sh
 
 quietly measured node --version || skip "This needs Node and GNU time."

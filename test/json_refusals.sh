@@ -1,8 +1,67 @@
 #!/bin/sh
-# Adds the package to a new project, and has the compiler judge each way of using JSON on each kind
-# of element. With a sequence or a group, it has to say just what it does with a list: the same
-# errors, and the same answer to whether anything counts as saved.
+# Checks that the compiler refuses the same uses of JSON with a sequence or a group as with a list.
 . test/helpers.sh
+
+# First, some particular mistakes have to get particular errors.
+
+# Takes a type, and part of the error from encoding it.
+check_unsavable() {
+  trying=$1
+  cat > user.stet <<END
+import acme/nonempty { Group, NonEmpty }
+import json { Json }
+
+pub data Unlined { count: Int }
+pub data Post { replies: NonEmpty<(Int, Post)>? = none, group: Group<Int, (Int, Post)>? = none }
+pub Post is Json { is_saved = true }
+
+pub fn save(value: $1) -> Text { json.encode(value) }
+END
+  refused "$2" stet check user.stet
+  trying=
+}
+
+for holder in 'NonEmpty<' 'Group<Int, '; do
+  check_unsavable "${holder}Unlined>" "\`Unlined\` hasn't opted in"
+  check_unsavable "${holder}Int??>" 'null would mean both'
+  check_unsavable "${holder}Post>" 'This type is recursive'
+done
+
+cat > user.stet <<'END'
+import acme/nonempty { NonEmpty }
+import json { Json }
+
+data Line { unit_price: Int }
+data Order { order_lines: NonEmpty<Line> }
+
+Order is Json { casing = :camel }
+
+fn main() { Console.print(json.encode(Order { order_lines: NonEmpty(Line { unit_price: 3 }) })) }
+END
+refused 'error: refused: .*this holds a record that has no line' stet check user.stet
+
+cat > user.stet <<'END'
+import acme/nonempty { NonEmpty }
+import format
+import json { Json }
+
+type Note { text: Text }
+
+Note is format.Confidential
+
+data Reply { note: Note, post: Post }
+data Post is Json { replies: NonEmpty<Reply>? = none }
+
+fn main() {
+  reply = Reply { note: Note { text: "private" }, post: Post {} }
+  Console.print(json.encode_deep(Post { replies: NonEmpty(reply) }))
+}
+END
+refused 'error: refused: .*Confidential' stet check user.stet
+
+# Then the compiler judges each way of using JSON on each kind of element. With a sequence or a
+# group, it has to say just what it does with a list: the same errors, and the same answer to
+# whether anything counts as saved.
 
 # In these, HELD stands for the type that holds the Items.
 elements='data Item { unit_price: Int }

@@ -1,6 +1,6 @@
 #!/bin/sh
-# Adds the package to a new project, and checks that no way of emptying a sequence, or of making a
-# rejection with no problem, compiles there. A .tests file can't do this, since it has to compile.
+# Checks that a user can't compile any way of emptying a sequence, or of making a rejection with no
+# problem. A .tests file can't do this, since it has to compile.
 . test/helpers.sh
 
 # Writes a program that has the given statement on line 6.

@@ -1,9 +1,9 @@
 #!/bin/sh
-# Moves a project to this release from the one that had json_lines.stet, by README.md's step. What
-# it saved has to load as it was, and a harmful change to an element still has to be refused.
+# Moves a project here from the release that had json_lines.stet, by README.md's step. What it saved
+# has to load as it was, and the step mustn't stop Stet from checking later changes to an element.
 #
-# test/moving_saved is what `stet accept` wrote for this program under that release, and the texts
-# in the program are what it saved there.
+# test/earlier_release_saved is what `stet accept` wrote for this program under that release, and
+# the texts in the program are what it saved there.
 . test/helpers.sh
 
 moving_step=$(readme_block 'Contents:lost')
@@ -48,7 +48,7 @@ END
 
 mkdir src
 write 'name: Text'
-cp -R "$package/test/moving_saved" saved
+cp -R "$package/test/earlier_release_saved" saved
 
 quietly sh -c "$moving_step" || stop "README.md's step was refused."
 prints '[Item { name: "a" }] [Item { name: "b" }] rejected([Item { name: "c" }])' stet run

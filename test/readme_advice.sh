@@ -1,6 +1,6 @@
 #!/bin/sh
-# Adds the package to a new project, and tries the ways that README.md advises, as they're written
-# there.
+# Takes the code that README.md advises for the top two, for a running verdict in a field and for
+# the first five, and checks its answers and its costs on other inputs.
 . test/helpers.sh
 
 top_two=$(readme_block '{series.sorted' | sed -n 's/.*"{\(.*sorted.*trimmed_to(2)\)}".*/\1/p')

@@ -1,6 +1,6 @@
 #!/bin/sh
-# Adds the package to a new project, records its saved types, and changes an element. After the step
-# that README.md gives, a harmless change has to build and load old data, and a harmful one mustn't.
+# Records a user's saved types, and then changes an element. After the step that README.md gives, a
+# harmless change has to build and load old data, and a harmful one has to be refused.
 . test/helpers.sh
 
 step=$(readme_block 'nonempty.NonEmpty:same')
