@@ -3,7 +3,12 @@
 # differently. For one thing, it no longer prints the package's records by their parts.
 . test/helpers.sh
 
-for name in elements loading saved_groups signup trimming verdicts verdict_formats; do
-  sed 's|^import nonempty|import acme/nonempty|' "$package/tests/$name.tests" > "$name.tests"
-  stet test "$name.tests"
+mkdir tests
+for file in "$package"/tests/*.tests; do
+  sed 's|^import nonempty|import acme/nonempty|' "$file" > "tests/${file##*/}"
 done
+
+# These have their sequences generated, which a user's project can't do.
+rm tests/callbacks.tests tests/formats.tests tests/sorting.tests
+
+stet test tests

@@ -1,8 +1,7 @@
 // A whole sign-up form, checked as a user would check it.
 import nonempty { NonEmpty, Verdict }
 import system { FakeLog }
-
-type Checked<T> = Verdict<T, Text>
+import ./helpers { Checked }
 
 data Form { name: Text, age: Text, password: Text }
 data Account { name: Text, age: Int, password: Text }

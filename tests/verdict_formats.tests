@@ -1,48 +1,10 @@
-// Verdicts as they're printed, logged, saved and loaded, seen as a user sees them.
+// Verdicts as they're saved and loaded.
 import bytes { Bytes }
 import json { Json }
 import nonempty { NonEmpty, Rejection, Verdict }
-
-type Checked<T> = Verdict<T, Text>
-
-test "a verdict prints its value or its problems" {
-  expect "{Checked<Int>.passed(4)}" == "passed(4)"
-  expect "{Checked<Text>.passed("Ann")}" == `passed("Ann")`
-  expect "{Checked<Int>.rejected(NonEmpty("a", ["b"]))}" == `rejected(["a", "b"])`
-}
-
-fn logged<T: Shown>(value: T) -> Text {
-  line: LogLine = "got {value}"
-  line
-}
+import ./helpers { Checked }
 
 data Place { row: Int, name: Text }
-
-fn check_logged_as_in_a_list<T: Copy + Shown>(head: T, tail: List<T>) {
-  items = NonEmpty<T>.new(head, tail)
-  listed = logged(items.items).trim_prefix("got ")
-  expect logged(Verdict<Int, T>.rejected(items)) == "got rejected({listed})"
-
-  alone = logged(items.items[..1]).trim_prefix("got [").trim_suffix("]")
-  expect logged(Checked<T>.passed(head)) == "got passed({alone})"
-}
-
-test "a value and problems are logged as a list's elements are" (
-  numbers: (Int, List<Int>),
-  texts: (Text, List<Text>),
-  places: (Place, List<Place>),
-) {
-  check_logged_as_in_a_list(numbers.0, numbers.1)
-  check_logged_as_in_a_list(texts.0, texts.1)
-  check_logged_as_in_a_list(places.0, places.1)
-}
-
-test "a rejection and its failure are logged with every problem, however many" {
-  problems = NonEmpty<Text>.new("is missing", List.filled(999, Text("is missing")))
-  listed = "[{`"is missing", `.repeat(999)}\"is missing\"]"
-  expect logged(Checked<Int>.rejected(problems)) == "got rejected({listed})"
-  expect logged(Rejection { problems }) == "got Rejection \{ problems: {listed} }"
-}
 
 fn check_saved<T: Equal + Owned + Json + Bytes<bytes.Anywhere>>(value: T, expected_json: Str) {
   expect json.encode(value) == expected_json

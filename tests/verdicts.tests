@@ -1,7 +1,6 @@
 // Making verdicts and combining them, seen as a user sees them.
 import nonempty { NonEmpty, Rejection, Verdict }
-
-type Checked<T> = Verdict<T, Text>
+import ./helpers { Checked }
 
 // Returns a verdict's problems, of which one that passed has none.
 fn problems_in<T, P: Copy>(verdict: Verdict<T, P>) -> List<P> {
@@ -21,20 +20,6 @@ test "a value passes just when its list of problems is empty" (value: Int, probl
   verdict = Verdict.pass_unless(value, problems)
   expect (verdict == :passed(value)) == problems.is_empty()
   expect problems_in(verdict) == problems
-}
-
-test "verdicts are equal if they hold equal values, or equal problems in the same order" {
-  verdicts: List<Checked<Text>> = [
-    :passed("a"),
-    :passed("b"),
-    Verdict.reject("a"),
-    :rejected(NonEmpty("a", ["b"])),
-    :rejected(NonEmpty("b", ["a"])),
-  ]
-
-  left = each(0..verdicts.size)
-  right = each(0..verdicts.size)
-  expect (verdicts[left] == verdicts[right]) == (left == right)
 }
 
 data NotANumber { text: Text }
