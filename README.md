@@ -264,7 +264,7 @@ Where the proofs stop:
 - Where a sort puts NaNs.
 - Which calls a function gets when it has effects or fails, and what's returned then. tests/callbacks.tests and tests/sorting.tests compare each operation that takes a function with a list's, and have it fail at each call in turn. That includes that nothing has moved when `sort_with` fails. For verdicts, tests/verdicts.tests checks that a check is called once for each element, that no step is called after a rejection, and that a failure is passed on.
 - Comparing, printing, logging, changing an element in place, and saving as JSON or bytes, apart from what's proved above. No other format is tried. test/public_types.sh checks that another project can print and save each public type, and that a store whose rows hold them builds.
-- That Stet sees inside a sequence. test/json_refusals.sh tries six uses of JSON on six kinds of element, and expects the errors and saved types that lists get. test/json_programs.sh builds, releases and proves some such programs, and tests/formats.tests checks the shape that a schema is made from.
+- That Stet sees inside a sequence. test/json_refusals.sh tries six uses of JSON on six kinds of element, and expects the errors and saved types that lists get. test/json_programs.sh builds, releases and proves some such programs, and tests/saving.tests checks the shape that a schema is made from.
 - Time. On a million elements, test/large.stet allows each operation on a sequence four times as long as a list takes for the same job. The elements are nearly always Ints, and for `chunks_by` the list's runs are copied too. It also allows `chunks_by`, `concat`, `reversed`, `sorted_by` and `sorted_with` four times as long on rows of 5,000 bytes as on rows of 50. It allows `check_each`, `map_problems`, `combine2` in a loop and a verdict's `trimmed_to` four times as long as doing the job by hand. It allows half a second to reject every other one of a million numbers, or to reject every third and keep the first 20.
 - The cost of saving a frozen tree, as JSON and as bytes. tests/trees.tests allows one of any shape to allocate what lists do, and two copies of the tree. test/frozen_tree_memory.sh allows one of up to 100,000 posts twice the memory of lists, in a development build and in Node.
 - Changes to a saved element. test/changed_element.sh takes the step above from this page, and checks that old data then loads, and that a harmful change is still refused.

@@ -9,6 +9,6 @@ for file in "$package"/tests/*.tests; do
 done
 
 # These have their sequences generated, which a user's project can't do.
-rm tests/callbacks.tests tests/formats.tests tests/sorting.tests
+rm tests/callbacks.tests tests/sorting.tests
 
 stet test tests

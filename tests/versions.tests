@@ -1,47 +1,6 @@
-// What loading does beyond the values themselves: its errors, its limit on depth, and versions.
-import bytes { Bytes }
+// That a saved record's old versions are upgraded inside the package's types, as in a list.
 import json { Json }
 import nonempty { Group, NonEmpty, Verdict }
-
-data Post is Json, Bytes { text: Text, replies: NonEmpty<Post>? = none }
-
-fn error_from<T: Json + Owned>(text: Str) -> Text {
-  _ = json.decode<T>(text) catch problem { return "{problem}" }
-  "no error"
-}
-
-test "a tree loads, and is saved as the same text" {
-  text = `{"text":"a","replies":[{"text":"b"}]}`
-  expect json.encode_deep(json.decode<Post>(text)) == text
-}
-
-test "an empty sequence is refused deep in a tree, with its path" {
-  expect error_from<Post>(`{"text":"a","replies":[{"text":"b","replies":[]}]}`)
-    == `"replies[0].replies": must have at least one element`
-}
-
-test "a group that isn't a pair gets the error that a pair would" {
-  text = each("[]", "[1]", "[1,[2],3]", "\{}", "null", `["a",[2]]`, `[1,["a"]]`, "[1,2]", "[1,[2]")
-  expect error_from<Group<Int, Int>>(text) == error_from<(Int, List<Int>)>(text)
-  expect error_from<Group<Int, Int>>(text) != "no error"
-}
-
-data GroupChain is Json { next: Group<Int, GroupChain>? = none }
-data ListChain is Json { next: (Int, List<ListChain>)? = none }
-
-test "groups may nest as deeply as lists, and no deeper" {
-  depth = each(255, 256, 100_000)
-  text = "{`{"next":[1,[`.repeat(depth)}\{}{"]]}".repeat(depth)}"
-  expect error_from<GroupChain>(text) == error_from<ListChain>(text)
-  expect (error_from<GroupChain>(text) == "no error") == (depth == 255)
-}
-
-test "a tree that's too deep to load isn't saved" {
-  var post = Post { text: "" }
-  for _ in 0..255 { post = Post { text: "", replies: NonEmpty(post) } }
-  expect json.decode<Post>(json.encode_deep(post)).replies is not none
-  expect json.encode_deep(Post { text: "", replies: NonEmpty(post) }) fails TooDeep {}
-}
 
 // The price is in cents, and was in dollars.
 data Item { price: Int }
