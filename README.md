@@ -266,7 +266,7 @@ Where the proofs stop:
 - Comparing, printing, logging, changing an element in place, and saving as JSON or bytes, apart from what's proved above. No other format is tried. test/public_types.sh checks that another project can print and save each public type, and that a store whose rows hold them builds.
 - That Stet sees inside a sequence. test/json_refusals.sh tries six uses of JSON on six kinds of element, and expects the errors and saved types that lists get. test/json_programs.sh builds, releases and proves some such programs, and tests/saving.tests checks the shape that a schema is made from.
 - Time. On a million elements, test/large.stet allows each operation on a sequence four times as long as a list takes for the same job. The elements are nearly always Ints, and for `chunks_by` the list's runs are copied too. It also allows `chunks_by`, `concat`, `reversed`, `sorted_by` and `sorted_with` four times as long on rows of 5,000 bytes as on rows of 50. It allows `check_each`, `map_problems`, `combine2` in a loop and a verdict's `trimmed_to` four times as long as doing the job by hand. It allows half a second to reject every other one of a million numbers, or to reject every third and keep the first 20.
-- The cost of saving a frozen tree, as JSON and as bytes. tests/trees.tests allows one of any shape to allocate what lists do, and two copies of the tree. test/frozen_tree_memory.sh allows one of up to 100,000 posts twice the memory of lists, in a development build and in Node.
+- The cost of saving a frozen tree, as JSON and as bytes. tests/frozen_trees.tests allows one of any shape to allocate what lists do, and two copies of the tree. test/frozen_tree_memory.sh allows one of up to 100,000 posts twice the memory of lists, in a development build and in Node.
 - Changes to a saved element. test/changed_element.sh takes the step above from this page, and checks that old data then loads, and that a harmful change is still refused.
 - Moving from the last release. test/earlier_release.sh takes that step from this page too, and checks the same for data and saved types that the last release wrote.
 - This page's advice. test/readme_advice.sh takes the code from here, and tries the top two on series with gaps. It allows a running verdict in a field a second for 300,000 rows, and the first five of 200 long series 50 MB.

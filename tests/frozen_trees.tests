@@ -1,8 +1,14 @@
-// What saving costs, for a tree of any shape, seen as a user sees it.
+// Freezing a tree, as README.md advises, makes it cheap to save and doesn't change what's saved.
 import bytes { Bytes }
 import json { Json }
 import nonempty { Group, NonEmpty, Rejection, Verdict }
 import sim
+
+fn bytes_of<T: Bytes<bytes.Anywhere>>(value: T) -> List<u8> {
+  var saved = List<u8>()
+  bytes.encode_deep_to(value, edit saved)
+  saved
+}
 
 // Each case is a place where the package's types can hold a tree.
 type Tree =
@@ -86,15 +92,11 @@ test "saving a frozen tree copies it at most twice, however deep it is" (levels:
     <= sim.bytes_allocated(() => { _ = bytes_of(plain) }) + two_copies
 }
 
+// The trees above are variants, up to 50 levels deep, and are never read from bytes. These add
+// README.md's own shape, a record with an optional field, which is read from bytes at 100 levels.
 data Post is Bytes { text: Text, replies: NonEmpty<Post>? = none }
 data FrozenPost is Bytes { text: Text, replies: Frozen<NonEmpty<FrozenPost>>? = none }
 data ListPost is Bytes { text: Text, replies: List<ListPost>? = none }
-
-fn bytes_of<T: Bytes<bytes.Anywhere>>(value: T) -> List<u8> {
-  var saved = List<u8>()
-  bytes.encode_deep_to(value, edit saved)
-  saved
-}
 
 test "a tree has the same bytes with sequences, frozen sequences and lists" {
   var post = Post { text: "last" }
