@@ -1,3 +1,7 @@
+// The calls in nonempty.stet, apart from sorting and trimming. Those and the package's other
+// subjects each have a file in tests/.
+import ./tests/helpers { Card, Rank, has_lower_rank }
+
 test "a sequence is made from a head and a tail" {
   numbers = NonEmpty(1, [2, 3])
   expect numbers.items == [1, 2, 3] and numbers.size() == 3
@@ -30,12 +34,6 @@ test "elements are changed in place, and an earlier copy keeps its own" {
   numbers.last() *= 10
   expect numbers == NonEmpty(10, [20, 30]) and before == NonEmpty(1, [2, 3])
 }
-
-// With only three ranks, generated cards often tie, and the label tells them apart.
-type Rank = Int where 0 <= it <= 2
-data Card { rank: Rank, label: u8 }
-
-fn has_lower_rank(a: Card, b: Card) -> Bool { a.rank < b.rank }
 
 test "min and max bound every element" (numbers: NonEmpty<Int>) {
   expect numbers.items.has(numbers.min()) and numbers.items.has(numbers.max())
@@ -144,128 +142,6 @@ test "flat_map concatenates its results in order" {
 
 test "reversed goes from last to first" {
   expect NonEmpty(1, [2, 3]).reversed().items == [3, 2, 1] and NonEmpty(1).reversed().items == [1]
-}
-
-test "sorted agrees with a list" (words: NonEmpty<Text>) {
-  expect words.sorted().items == words.items.sorted()
-}
-
-// A stable sort that makes no comparisons: it collects the cards of each rank in turn.
-fn collected_by_rank(cards: [Card]) -> List<Card> {
-  [0, 1, 2].flat_map(rank => cards.filter(card => card.rank == rank))
-}
-
-test "sorting keeps ties in their order" (cards: NonEmpty<Card>) {
-  expect cards.sorted_by(card => card.rank).items == collected_by_rank(cards.items)
-  expect cards.sorted_with(has_lower_rank).items == collected_by_rank(cards.items)
-}
-
-// Short lists are sorted another way, and generated ones are mostly short.
-test "a long sort keeps ties in their order" {
-  list = List.filled_by(250, i => Card { rank: i * i / 7 % 3, label: u8(250 - i) })
-  cards = try NonEmpty.from_list(list)
-  expect cards.sorted_by(card => card.rank).items == collected_by_rank(list)
-  expect cards.sorted_with(has_lower_rank).items == collected_by_rank(list)
-}
-
-test "a senseless comparison loses nothing" (numbers: NonEmpty<u8>, answers: NonEmpty<Bool>) {
-  var calls = 0
-  shuffled = numbers.sorted_with((_, _) => {
-    calls += 1
-    answers.items[calls % answers.size()]
-  })
-
-  expect shuffled.sorted() == numbers.sorted()
-}
-
-test "a sort that fails leaves the original whole" {
-  var numbers = NonEmpty(3, [-2, 1])
-  numbers = numbers.sorted_by(positive) catch _ { numbers }
-  expect numbers.sorted_with((a, b) => positive(a) < positive(b)) fails Negative { number: -2 }
-  expect numbers.items == [3, -2, 1]
-}
-
-test "sorted puts a NaN last, and keeps the two zeros in their order" {
-  readings = NonEmpty(0.0 / 0.0, [0.0, -0.0, -1.0]).sorted()
-  expect readings.last().is_nan()
-  expect readings.items[..3].map(x => x.bits()) == [-1.0, 0.0, -0.0].map(x => x.bits())
-}
-
-test "an element that holds a NaN goes last, even if it's smaller by its other parts" {
-  pairs = NonEmpty((0, 0.0 / 0.0), [(1, 0.0)])
-  expect pairs.head() < pairs.last()
-  expect pairs.sorted().map(pair => pair.0).items == [1, 0]
-}
-
-// The proofs leave out where a sort puts NaNs. These few values often tie, and their bits differ.
-type Reading = nan | negative_nan | zero | negative_zero | one
-
-fn Reading.value(self) -> F64 {
-  match self {
-    :nan => F64.from_bits(0x7ff8_0000_0000_0000)
-    :negative_nan => F64.from_bits(0xfff8_0000_0000_0000)
-    :zero => 0.0
-    :negative_zero => -0.0
-    :one => 1.0
-  }
-}
-
-// A stable sort that puts NaNs last, without sorting.
-fn collected_by_value(floats: [F64]) -> List<F64> {
-  floats.filter(x => x == 0.0) + floats.filter(x => x == 1.0) + floats.filter(x => x.is_nan())
-}
-
-test "a sort puts NaNs last, and keeps them and the zeros in order" (readings: NonEmpty<Reading>) {
-  // The longer ones are sorted another way.
-  for repeats in [1, 30] {
-    floats = NonEmpty(readings, List.filled(repeats - 1, readings))
-      .flat_map(part => part.map(Reading.value))
-    expected = collected_by_value(floats.items).map(x => x.bits())
-    expect floats.sorted().items.map(x => x.bits()) == expected
-    expect floats.sorted_by(x => x).items.map(x => x.bits()) == expected
-  }
-}
-
-test "sorting in place puts a NaN last, and leaves a lone element" {
-  var readings = NonEmpty(2.0, [0.0 / 0.0, 1.0])
-  readings.sort()
-  expect readings.size() == 3 and readings.items[..2] == [1.0, 2.0] and readings.last().is_nan()
-
-  var lone = NonEmpty(7)
-  lone.sort()
-  expect lone.items == [7]
-}
-
-// This asks of T just what a list's `sort` does.
-fn sort_any<T: Any + Ordered>(edit sequence: NonEmpty<T>) { sequence.sort() }
-
-fn bits_of(floats: NonEmpty<F64>) -> NonEmpty<u64> { floats.map(x => x.bits()) }
-
-test "a sort in place gives the order of its counterpart" (readings: NonEmpty<Reading>) {
-  for repeats in [1, 30] {
-    floats = NonEmpty(readings, List.filled(repeats - 1, readings))
-      .flat_map(part => part.map(Reading.value))
-    var plain = copy floats, by_key = copy floats, by_comparison = copy floats
-    sort_any(edit plain)
-    by_key.sort_by(x => -x)
-    by_comparison.sort_with((a, b) => a > b)
-    expect bits_of(plain) == bits_of(floats.sorted())
-    expect bits_of(by_key) == bits_of(floats.sorted_by(x => -x))
-    expect bits_of(by_comparison) == bits_of(floats.sorted_with((a, b) => a > b))
-  }
-}
-
-data Unlucky {}
-
-test "a sort in place that fails leaves the sequence as it was" {
-  var numbers = NonEmpty(5, [4, 7, 1])
-  expect numbers.sort_by(number => if number == 7 {
-    fail Unlucky {}
-  } else {
-    number
-  }) fails Unlucky {}
-
-  expect numbers.items == [5, 4, 7, 1]
 }
 
 test "groups are in the order in which their keys first appear" {

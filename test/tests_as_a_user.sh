@@ -8,7 +8,7 @@ for file in "$package"/tests/*.tests; do
   sed 's|^import nonempty|import acme/nonempty|' "$file" > "tests/${file##*/}"
 done
 
-# These have their sequences generated, which a user's project can't do.
-rm tests/callbacks.tests tests/sorting.tests
+# This has its sequences generated, which a user's project can't do.
+rm tests/callbacks.tests
 
 stet test tests

@@ -1,5 +1,6 @@
 // The package is for any element type, so these try the awkward ones, as a user would.
 import nonempty { NonEmpty }
+import ./helpers { Hold, release_all }
 
 test "elements may be borrowed" {
   line: Text = "to be or not"
@@ -56,53 +57,9 @@ test "a split's key may borrow from the element, or read the sequence" {
   expect by_head.items.map(run => run.items.join(" ")) == ["ant", "ape bee", "ant"]
 }
 
-unique type Hold { seat: Int } must finish
-
-fn release(take hold: Hold) -> Int {
-  Hold { seat } = take hold
-  seat
-}
-
 test "elements may be ones that must be finished" {
-  var holds = NonEmpty(Hold { seat: 1 })
-  holds.push(Hold { seat: 2 })
-
-  var released = List<Int>()
-  for hold in take holds.concat(NonEmpty(Hold { seat: 3 })).reversed().into_list() {
-    released.push(release(hold))
-  }
-
-  expect released == [3, 2, 1]
-}
-
-unique type NamedHold { seat: Int, name: Text } must finish
-
-fn four_holds() -> NonEmpty<NamedHold> {
-  var holds = NonEmpty(NamedHold { seat: 2, name: "Ann" })
-  holds.push(NamedHold { seat: 1, name: "Bo" })
-  holds.push(NamedHold { seat: 2, name: "Cy" })
-  holds.push(NamedHold { seat: 1, name: "Di" })
-  holds
-}
-
-fn release_all(take holds: NonEmpty<NamedHold>) -> List<Text> {
-  var names = List<Text>()
-  for hold in take holds.into_list() {
-    NamedHold { seat: _, name } = take hold
-    names.push(name)
-  }
-
-  names
-}
-
-test "values that must be finished are sorted in place by a key" {
-  var holds = four_holds()
-  holds.sort_by(hold => hold.seat)
-  expect release_all(holds) == ["Bo", "Di", "Ann", "Cy"]
-}
-
-test "values that must be finished are sorted in place by a comparison" {
-  var holds = four_holds()
-  holds.sort_with((a, b) => a.seat > b.seat)
-  expect release_all(holds) == ["Ann", "Cy", "Bo", "Di"]
+  var holds = NonEmpty(Hold(1, "Ann"))
+  holds.push(Hold(2, "Bo"))
+  all = holds.concat(NonEmpty(Hold(3, "Cy")))
+  expect release_all(all.reversed().into_list()) == ["Cy", "Bo", "Ann"]
 }

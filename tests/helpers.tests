@@ -9,3 +9,25 @@ pub fn sequence_of<T: Copy>(parts: HeadAndTail<T>) -> NonEmpty<T> {
 }
 
 pub type Checked<T> = Verdict<T, Text>
+
+// With only three ranks, generated cards often tie, and the label tells them apart.
+pub type Rank = Int where 0 <= it <= 2
+pub data Card { rank: Rank, label: u8 }
+
+pub fn has_lower_rank(a: Card, b: Card) -> Bool { a.rank < b.rank }
+
+// A value that can be neither copied nor dropped.
+pub unique type Hold { pub seat: Int, pub name: Text } must finish
+
+pub fn Hold.new(seat: Int, take name: Text) -> Hold { Hold { seat, name } }
+
+// Finishes the holds, and returns their names in order.
+pub fn release_all(take holds: List<Hold>) -> List<Text> {
+  var names = List<Text>()
+  for hold in take holds {
+    Hold { seat: _, name } = take hold
+    names.push(name)
+  }
+
+  names
+}
