@@ -1,5 +1,5 @@
 #!/bin/sh
-# Runs tests from tests/ again in a user's project, since Stet treats an installed package
+# Runs everything in tests/ again in a user's project, since Stet treats an installed package
 # differently. For one thing, it no longer prints the package's records by their parts.
 . test/helpers.sh
 
@@ -7,8 +7,5 @@ mkdir tests
 for file in "$package"/tests/*.tests; do
   sed 's|^import nonempty|import acme/nonempty|' "$file" > "tests/${file##*/}"
 done
-
-# This has its sequences generated, which a user's project can't do.
-rm tests/callbacks.tests
 
 stet test tests

@@ -2,6 +2,7 @@
 // The proofs don't cover that, so these record the calls of every operation that takes a function.
 // The sorts in place are in sorting.tests.
 import nonempty { NonEmpty }
+import ./helpers { HeadAndTail, Refused, sequence_of }
 
 type Operation =
   | map
@@ -20,8 +21,6 @@ type Operation =
 
 // With only three answers, keys often tie.
 type Answer = Int where 0 <= it <= 2
-
-data Refused { call: Int }
 
 // Records each call's arguments, and gives its answers in turn, whatever it's asked. So an extra,
 // missing or reordered call changes the result too.
@@ -101,12 +100,15 @@ fn check_against_a_list(operation: Operation, numbers: NonEmpty<Int>, answers: N
   }
 }
 
-type Numbers = NonEmpty<Int> where it.items.size <= 12
+type ShortTail = List<Int> where it.size < 12
 
 test "a function gets the calls that a list makes, until one fails" (
-  numbers: Numbers,
-  answers: NonEmpty<Answer>,
+  head: Int,
+  tail: ShortTail,
+  answer_parts: HeadAndTail<Answer>,
 ) {
+  numbers = NonEmpty(head, tail)
+  answers = sequence_of(answer_parts)
   for operation in Operation.all { check_against_a_list(operation, numbers, answers) }
 }
 
@@ -116,7 +118,8 @@ test "a function gets a list's calls for a lone element and for a long sequence"
   check_against_a_list(each(Operation.all), numbers, NonEmpty<Answer>.new(1, [0, 2, 2, 1, 0, 0]))
 }
 
-test "a function is called once for each element, in order" (numbers: NonEmpty<Int>) {
+test "a function is called once for each element, in order" (parts: HeadAndTail<Int>) {
+  numbers = sequence_of(parts)
   for operation in [Operation.map, :flat_map, :filter, :group_by, :min_by, :max_by, :sorted_by] {
     var spy = Spy { answers: NonEmpty<Answer>.new(1, [0, 2]) }
     _ = on_sequence(operation, numbers, edit spy)

@@ -1,6 +1,6 @@
 // The package is for any element type, so these try the awkward ones, as a user would.
 import nonempty { NonEmpty }
-import ./helpers { Hold, release_all }
+import ./helpers { Hold, Voucher, release_all, vouchers }
 
 test "elements may be borrowed" {
   line: Text = "to be or not"
@@ -22,17 +22,13 @@ test "elements that have no order can still be compared for equality" {
   expect NonEmpty(Set.of([1, 2])) == NonEmpty(Set.of([2, 1]))
 }
 
-unique type Voucher { cents: Int }
-
-fn vouchers(amounts: NonEmpty<Int>) -> NonEmpty<Voucher> { amounts.map(cents => Voucher { cents }) }
-
 test "elements needn't be copyable" {
   wallet = vouchers(NonEmpty(300, [100])).concat(vouchers(NonEmpty(200)))
   expect wallet.max_by(voucher => voucher.cents).cents == 300
 
   ordered = wallet.sorted_by(voucher => voucher.cents).reversed()
   expect ordered.map(voucher => voucher.cents).items == [300, 200, 100]
-  expect ordered.into_reduced((a, b) => Voucher { cents: a.cents + b.cents }).cents == 600
+  expect ordered.into_reduced((a, b) => Voucher(a.cents + b.cents)).cents == 600
 }
 
 test "elements that can't be copied are split into runs" {

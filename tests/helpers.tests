@@ -16,6 +16,16 @@ pub data Card { rank: Rank, label: u8 }
 
 pub fn has_lower_rank(a: Card, b: Card) -> Bool { a.rank < b.rank }
 
+// The failure of a function that refuses one of its calls.
+pub data Refused { call: Int }
+
+// A value that can't be copied.
+pub unique type Voucher { pub cents: Int }
+
+pub fn Voucher.new(cents: Int) -> Voucher { Voucher { cents } }
+
+pub fn vouchers(amounts: NonEmpty<Int>) -> NonEmpty<Voucher> { amounts.map(Voucher.new) }
+
 // A value that can be neither copied nor dropped.
 pub unique type Hold { pub seat: Int, pub name: Text } must finish
 

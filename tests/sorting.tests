@@ -1,6 +1,6 @@
 // Every sort, both those that return a sequence and those that work in place.
 import nonempty { NonEmpty }
-import ./helpers { Card, HeadAndTail, Hold, has_lower_rank, release_all, sequence_of }
+import ./helpers { Card, HeadAndTail, Hold, Refused, has_lower_rank, release_all, sequence_of }
 
 // ---- Order and ties ----
 
@@ -173,8 +173,6 @@ type Sort = sort_by | sort_with
 
 // With only three seats, holds often tie, and the name tells them apart.
 type Seat = Int where 0 <= it <= 2
-
-data Refused { call: Int }
 
 // Counts the calls that a sort makes, and may refuse one of them.
 data Clerk { refused_call: Int?, calls: Int = 0 }

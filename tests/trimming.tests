@@ -1,6 +1,7 @@
 // Keeping just the first few, seen as a user sees it.
 import json
 import nonempty { NonEmpty, Verdict }
+import ./helpers { Checked, Voucher, vouchers }
 
 test "a series is trimmed to its first elements, and is whole if it's used again" {
   series = NonEmpty(4, [-3, 9, 17, 12])
@@ -35,9 +36,7 @@ test "equal elements each count, and a trimmed sequence can grow again" {
   expect NonEmpty(7, [7, 7, 8]).trimmed_to(2).concat(NonEmpty(9)).items == [7, 7, 9]
 }
 
-unique type Voucher { cents: Int }
-
-fn three_vouchers() -> NonEmpty<Voucher> { NonEmpty(1, [2, 3]).map(cents => Voucher { cents }) }
+fn three_vouchers() -> NonEmpty<Voucher> { vouchers(NonEmpty(1, [2, 3])) }
 
 test "elements that can't be copied are trimmed" {
   expect three_vouchers().trimmed_to(2).items.map(voucher => voucher.cents) == [1, 2]
@@ -49,14 +48,12 @@ test "borrowed elements are trimmed" {
   expect words.trimmed_to(2).items == ["to", "be"]
 }
 
-type Checked = Verdict<Int, Text>
-
-fn four_problems() -> Checked { :rejected(NonEmpty("a", ["b", "a", "c"])) }
+fn four_problems() -> Checked<Int> { :rejected(NonEmpty("a", ["b", "a", "c"])) }
 
 test "a rejection keeps its first problems, and the rest are counted" {
   (three, left_out) = four_problems().trimmed_to(3)
   expect json.encode(three) == `{"rejected":["a","b","a"]}` and left_out == 1
-  expect four_problems().trimmed_to(1) == (Checked.reject("a"), 3)
+  expect four_problems().trimmed_to(1) == (Checked<Int>.reject("a"), 3)
 }
 
 test "a limit beyond the problems keeps them all" {
@@ -66,13 +63,13 @@ test "a limit beyond the problems keeps them all" {
 
 test "a rejection trimmed to 0 or less is still rejected, with its first problem" {
   limit = each(0, -1, Int.min_value())
-  expect four_problems().trimmed_to(limit) == (Checked.reject("a"), 3)
-  expect Checked.reject("a").trimmed_to(limit) == (Checked.reject("a"), 0)
+  expect four_problems().trimmed_to(limit) == (Checked<Int>.reject("a"), 3)
+  expect Checked<Int>.reject("a").trimmed_to(limit) == (Checked<Int>.reject("a"), 0)
 }
 
 test "a trimmed verdict doesn't remember its limit" {
   (two, _) = four_problems().trimmed_to(2)
-  expect Verdict.combine2(two, Checked.reject("z"), (a, _) => a)
+  expect Verdict.combine2(two, Checked<Int>.reject("z"), (a, _) => a)
     == :rejected(NonEmpty("a", ["b", "z"]))
 }
 
@@ -87,7 +84,7 @@ test "the problems kept are the first, and with those left out they add up" (
   tail: List<Text>,
 ) {
   problems = NonEmpty(head, tail)
-  verdict = Checked.rejected(problems)
+  verdict = Checked<Int>.rejected(problems)
   for limit in -1..=problems.size() + 1 {
     (trimmed, left_out) = verdict.trimmed_to(limit)
     :rejected(kept) = trimmed else panic("a rejection stays one")

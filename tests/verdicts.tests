@@ -1,6 +1,6 @@
 // Making verdicts and combining them, seen as a user sees them.
 import nonempty { NonEmpty, Rejection, Verdict }
-import ./helpers { Checked }
+import ./helpers { Checked, Voucher, vouchers }
 
 // Returns a verdict's problems, of which one that passed has none.
 fn problems_in<T, P: Copy>(verdict: Verdict<T, P>) -> List<P> {
@@ -113,10 +113,8 @@ test "relabelling stops at a failure, and passes it on" {
   expect seen == [1, 2, 3][..failing]
 }
 
-unique type Voucher { cents: Int }
-
 test "a value that can't be copied goes through each step" {
-  verdict = Verdict.pass_unless(Voucher { cents: 100 }, List<Voucher>())
+  verdict = Verdict.pass_unless(Voucher(100), List<Voucher>())
     .map(voucher => (voucher, 2))
     .and_then(pair => Verdict<Voucher, Voucher>.passed(take pair.0))
     .map_problems(problem => problem.cents)
@@ -124,8 +122,7 @@ test "a value that can't be copied goes through each step" {
 }
 
 test "a problem that can't be copied is relabelled, and then held by a failure" {
-  verdict =
-    Verdict<Int, Voucher>.reject(Voucher { cents: 100 }).map_problems(voucher => (7, voucher))
+  verdict = Verdict<Int, Voucher>.reject(Voucher(100)).map_problems(voucher => (7, voucher))
   cents = verdict.into_value() catch Rejection(rejection) { rejection.problems.head().1.cents }
   expect cents == 100
 }
@@ -201,7 +198,7 @@ test "six values of six types reach the function that builds, though one can't b
     Checked<Bool>.passed(true),
     Checked<F64>.passed(4.5),
     Checked<List<Int>>.passed([5]),
-    Checked<Voucher>.passed(Voucher { cents: 6 }),
+    Checked<Voucher>.passed(Voucher(6)),
     (a, b, c, d, e, f) => (a, b, c, d, e, f),
   )
 
@@ -215,7 +212,7 @@ test "six fields give the same problems at once as in two parts" {
   second = Checked<Text>.reject("a")
   third = Checked<Bool>.passed(true)
   fourth = Checked<F64>.passed(4.5)
-  fifth = Checked<Voucher>.passed(Voucher { cents: 5 })
+  fifth = Checked<Voucher>.passed(Voucher(5))
   sixth = Checked<List<Int>>.rejected(NonEmpty("b", ["a"]))
   verdict = if each(true, false) {
     Verdict.combine6(first, second, third, fourth, fifth, sixth, (_, _, _, _, _, _) => 0)
@@ -232,9 +229,9 @@ test "six fields give the same problems at once as in two parts" {
 
 test "problems that can't be copied are combined" {
   verdict = Verdict.combine3(
-    Verdict<Int, Voucher>.reject(Voucher { cents: 1 }),
+    Verdict<Int, Voucher>.reject(Voucher(1)),
     Verdict<Int, Voucher>.passed(2),
-    Verdict<Int, Voucher>.reject(Voucher { cents: 3 }),
+    Verdict<Int, Voucher>.reject(Voucher(3)),
     (a, b, c) => a + b + c,
   )
 
@@ -301,25 +298,25 @@ test "a check's failure is passed on, even after a rejection, and no more is che
 }
 
 test "checking needn't copy an element, a value or a problem" {
-  wallet = NonEmpty(1, [2, 3]).map(cents => Voucher { cents })
+  wallet = vouchers(NonEmpty(1, [2, 3]))
   doubled = wallet.check_each((voucher, _) => {
-    Verdict.pass_unless(Voucher { cents: voucher.cents * 2 }, List<Voucher>())
+    Verdict.pass_unless(Voucher(voucher.cents * 2), List<Voucher>())
   })
 
   expect doubled.into_value().items.map(voucher => voucher.cents) == [2, 4, 6]
 
-  refused = wallet.check_each((_, cents) => Verdict<Voucher, Voucher>.reject(Voucher { cents }))
+  refused = wallet.check_each((_, cents) => Verdict<Voucher, Voucher>.reject(Voucher(cents)))
   expect problems_in(refused.map_problems(voucher => voucher.cents)) == [0, 1, 2]
 }
 
-fn trimmed(line: Str) -> Verdict<Str, Str> {
+fn check_not_blank(line: Str) -> Verdict<Str, Str> {
   if line.is_blank() { Verdict.reject(line) } else { :passed(line.trim()) }
 }
 
 test "values and problems may borrow from the elements" {
   lines = NonEmpty<Text>.new(" a", ["b "])
-  expect lines.check_each((line, _) => trimmed(line)) == :passed(NonEmpty("a", ["b"]))
+  expect lines.check_each((line, _) => check_not_blank(line)) == :passed(NonEmpty("a", ["b"]))
 
   gaps: List<Text> = [" ", "a", ""]
-  expect problems_in(Verdict.check_each(gaps, (line, _) => trimmed(line))) == [" ", ""]
+  expect problems_in(Verdict.check_each(gaps, (line, _) => check_not_blank(line))) == [" ", ""]
 }
