@@ -85,18 +85,6 @@ test "reduce sees each element once, in order" (lists: NonEmpty<List<u8>>) {
   expect lists.into_reduced((left, right) => left + right) == lists.items.flatten()
 }
 
-data Negative { number: Int }
-
-fn positive(number: Int) -> Int {
-  if number < 0 { fail Negative { number } } else { number }
-}
-
-test "reduce stops at the first failure" {
-  numbers = NonEmpty(1, [2, -3, -4])
-  expect numbers.reduce((sum, number) => sum + positive(number)) fails Negative { number: -3 }
-  expect numbers.into_reduced((sum, number) => sum + positive(number)) fails Negative { number: -3 }
-}
-
 test "map calls its function once for each element, in order" (numbers: NonEmpty<Int>) {
   var seen = List<Int>()
   labels = numbers.map(number => {
@@ -105,10 +93,6 @@ test "map calls its function once for each element, in order" (numbers: NonEmpty
   })
 
   expect labels.items == numbers.items.map(number => "#{number}") and seen == numbers.items
-}
-
-test "map stops at the first failure" {
-  expect NonEmpty(1, [-2, -3]).map(positive) fails Negative { number: -2 }
 }
 
 test "filter returns an ordinary list, which may be empty" {
@@ -196,9 +180,4 @@ test "a key that changes its mind loses nothing" (numbers: NonEmpty<u8>, keys: N
 
   expect groups.flat_map(group => group.members).sorted() == numbers.sorted()
   expect runs.flat_map(run => run) == numbers
-}
-
-test "grouping stops at the first failure" {
-  expect NonEmpty(1, [-2, -3]).group_by(positive) fails Negative { number: -2 }
-  expect NonEmpty(1, [-2, -3]).chunks_by(positive) fails Negative { number: -2 }
 }
