@@ -14,6 +14,7 @@ test "elements may be borrowed" {
 test "an element that is none still counts as one" {
   gaps = NonEmpty<Int?>.new(none, [2])
   expect gaps.size() == 2 and gaps.head() is none
+  expect gaps.get(0) is some(none) and gaps.get(2) is none
   expect gaps.min_by(gap => gap else 0) is none and gaps.max_by(gap => gap else 0) == 2
   expect gaps.reduce((left, right) => left else right) == 2
 }

@@ -1,6 +1,6 @@
 // Keeping just the first few, seen as a user sees it.
 import json
-import nonempty { NonEmpty, Verdict }
+import nonempty { NonEmpty, Rejection, Verdict }
 import ./helpers { Checked, Voucher, vouchers }
 
 test "a series is trimmed to its first elements, and is whole if it's used again" {
@@ -71,6 +71,15 @@ test "a trimmed verdict doesn't remember its limit" {
   (two, _) = four_problems().trimmed_to(2)
   expect Verdict.combine2(two, Checked<Int>.reject("z"), (a, _) => a)
     == :rejected(NonEmpty("a", ["b", "z"]))
+}
+
+test "a second trimming counts only the problems that it leaves out" {
+  (three, first_left_out) = Checked<Int>.rejected(NonEmpty("a", ["b", "c", "d", "e"])).trimmed_to(3)
+  (two, then_left_out) = three.trimmed_to(2)
+  expect first_left_out == 2 and then_left_out == 1
+
+  answer = "{two.into_value()}" catch failure { "{failure}" }
+  expect answer == `Rejection { problems: ["a", "b"] }`
 }
 
 test "a verdict that passed keeps its whole value, whatever the limit" {

@@ -1,4 +1,5 @@
 // Making verdicts and combining them, seen as a user sees them.
+import arrays
 import nonempty { NonEmpty, Rejection, Verdict }
 import ./helpers { Checked, Voucher, vouchers }
 
@@ -225,6 +226,22 @@ test "six fields give the same problems at once as in two parts" {
   }
 
   expect problems_in(verdict) == ["a", "b", "a"]
+}
+
+fn sum_of_seven(fields: [Checked<Int>; 7]) -> Checked<Int> {
+  [t, u, v, w, x, y, z] = fields
+  six = Verdict.combine6(t, u, v, w, x, y, (a, b, c, d, e, f) => a + b + c + d + e + f)
+  Verdict.combine2(six, z, (sum, g) => sum + g)
+}
+
+test "seven fields are combined as six and then one more" {
+  var fields = arrays.map([1, 2, 3, 4, 5, 6, 7], number => Checked<Int>.passed(number))
+  expect sum_of_seven(fields) == :passed(28)
+
+  fields[0] = Verdict.reject("a")
+  fields[5] = Verdict.reject("b")
+  fields[6] = Verdict.reject("a")
+  expect problems_in(sum_of_seven(fields)) == ["a", "b", "a"]
 }
 
 test "problems that can't be copied are combined" {
