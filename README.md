@@ -220,39 +220,42 @@ fn main() {
 ```
 
 ## What's proved
-For sequences:
-- No call makes an empty sequence or an empty group. No call, on a sequence or a verdict, panics or runs forever, unless a function that you passed does or memory runs out.
-- `from_list` refuses only the empty list, and converting back gives the same elements in the same order.
-- `head`, `last`, `get`, `tail`, `size`, `min`, `max`, `min_by`, `max_by`, `map`, `flat_map`, `filter`, `reversed`, `push`, `append`, `concat` and `chunks_by` give what a list would. Concatenation is associative.
-- Given a valid comparison, `min_with` returns a smallest element and `max_with` a largest, and it's the first of any that tie.
-- Trimming gives the first elements in order, up to the limit, or just the head if the limit is 0 or less.
-- `reduce` and `into_reduced` combine the elements from the left.
-- A sort keeps every element. Given a valid comparison and no NaNs, it puts them in order, and keeps ties as they were.
-- A sort in place never loses or repeats an element, even if your function fails. When `sort_by` fails, nothing has moved.
-- `group_by` has one group for each key that occurs, which holds just the elements with that key, in their order. The groups are in the order in which their keys first appear.
-- The runs from `chunks_by` hold every element, in order.
+Each list links to a file of proofs. To find a line's proof, look there for the heading that's in bold here.
 
-For verdicts:
-- Combining fields or checking every element passes just when every part did, and then has their values, or what your function builds from them. Otherwise it has every part's problems, each once and in order. It doesn't matter how three fields are bracketed.
-- `map` and `and_then` give your function's result for a value, and keep a rejection's problems. `map_problems` transforms each problem in order, and keeps a value.
-- Trimming a rejection gives a rejection with its first problems in order, up to the limit, or just the first if the limit is 0 or less. Those kept and the number left out add up to the problems that there were. A verdict that passed is unchanged, with 0 left out.
-- `reject`, `pass_unless`, `attempt` and `into_value` keep the value, or else every problem, in order.
+For sequences ([proved/sequences.stet](proved/sequences.stet)):
+- **Never empty.** No call makes an empty sequence or an empty group. No call, on a sequence or a verdict, panics or runs forever, unless a function that you passed does or memory runs out.
+- **Converting.** `from_list` refuses only the empty list, and converting back gives the same elements in the same order.
+- **Agreeing with a list.** `head`, `last`, `get`, `tail`, `size`, `min`, `max`, `min_by`, `max_by`, `map`, `flat_map`, `filter`, `reversed`, `push`, `append`, `concat` and `chunks_by` give what a list would.
+- **Extremes by a comparison.** Given a valid comparison, `min_with` returns a smallest element and `max_with` a largest, and it's the first of any that tie.
+- **Concatenating.** It doesn't matter how you bracket a concatenation.
+- **Reducing.** `reduce` and `into_reduced` combine the elements from the left.
+- **Trimming.** You get the first elements in order, up to the limit, or just the head if the limit is 0 or less.
+- **Sorting.** A sort keeps every element. Given a valid comparison and no NaNs, it puts them in order, and keeps ties as they were.
+- **A sort that fails.** A sort in place never loses or repeats an element, even if your function fails. When `sort_by` fails, nothing has moved.
+- **Groups.** `group_by` has one group for each key that occurs, which holds just the elements with that key, in their order. The groups are in the order in which their keys first appear.
+- **Runs.** The runs from `chunks_by` hold every element, in order.
 
-For saving and loading:
-- A sequence hands a format, such as JSON, all its elements in order, and a group hands it its key too. Each keeps all that the format reads back, and refuses it only if there are no elements.
-- A sequence of Ints comes back equal from JSON and from bytes.
-- Groups of Ints or of texts come back equal from bytes.
-- A verdict on an Int or an optional Int, with texts as its problems, comes back equal from JSON and from bytes.
+For verdicts ([proved/verdicts.stet](proved/verdicts.stet)):
+- **Combining.** Combining fields or checking every element passes just when every part did, and then has their values, or what your function builds from them. Otherwise it has every part's problems, each once and in order. It doesn't matter how three fields are bracketed.
+- **Further steps.** `map` and `and_then` give your function's result for a value, and keep a rejection's problems. `map_problems` transforms each problem in order, and keeps a value.
+- **Trimming.** A rejection stays one, with its first problems in order, up to the limit, or just the first if the limit is 0 or less. Those kept and the number left out add up to the problems that there were. A verdict that passed is unchanged, with 0 left out.
+- **Making and unwrapping.** `reject`, `pass_unless`, `attempt` and `into_value` keep the value, or else every problem, in order.
 
-For memory, with Ints as the elements:
-- Reading an element, finding an extreme and `reduce` allocate nothing.
-- Nor do converting, `into_reduced`, `reversed` and trimming, provided that you own the original and don't use it again. Otherwise they copy all of it first.
+For saving and loading ([proved/saving.stet](proved/saving.stet)):
+- **Any format.** A sequence hands a format, such as JSON, all its elements in order, and a group hands it its key too. Each keeps all that the format reads back, and refuses it only if there are no elements.
+- **Sequences.** A sequence of Ints comes back equal from JSON and from bytes.
+- **Groups.** Groups of Ints or of texts come back equal from bytes.
+- **Verdicts.** A verdict on an Int or an optional Int, with texts as its problems, comes back equal from JSON and from bytes.
 
-Where the proofs stop:
-- **Types.** The rules for sequences are proved for Int elements and keys, and most of them for texts and floats too. Count on Ints alone for `head`, `last`, `get`, the extremes by key or comparison, associativity, ties in a sort by key, and a sort whose function fails. `group_by` isn't proved for floats. The rules for verdicts are proved for Int values, with texts as the problems.
+For memory, with Ints as the elements ([proved/memory.stet](proved/memory.stet)):
+- **Reading.** Reading an element, finding an extreme and `reduce` allocate nothing.
+- **Using up.** Converting, `into_reduced`, `reversed` and trimming allocate nothing, provided that you own the original and don't use it again.
+
+Those two rules are checked in this package's own build, with simple functions, and not in your program or in JavaScript. They say nothing about time.
+
+All the proofs rely on what Stet claims of its own lists, Maps and formats, and they have two more limits ([proved/coverage.stet](proved/coverage.stet)):
+- **Types.** The rules for sequences are proved for Int elements and keys, and most of them for texts and floats too. Count on Ints alone for `head`, `last`, `get`, the extremes by key or comparison, bracketing a concatenation, ties in a sort by key, and a sort whose function fails. `group_by` isn't proved for floats. The rules for verdicts are proved for Int values, with texts as the problems.
 - **Your functions.** What a call returns is proved for any function that has no effects and doesn't fail. The rules for a sort in place and for `attempt` also cover one that fails.
-- **Memory.** Those two rules are checked in this package's own build, with simple functions, and not in your program or in JavaScript. They say nothing about time.
-- **Stet itself.** The proofs rely on what Stet claims of its own lists, Maps and formats.
 
 ## What's checked as your program is built or runs
 - The compiler refuses code outside the package that could empty `items`, or make a rejection with no problem. test/never_empty.sh tries the ways to do that, from another project.
