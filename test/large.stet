@@ -1,12 +1,16 @@
-// Runs each operation on a million elements, and checks its answer and its time against a list's.
-// Then it checks that the time to move elements doesn't depend on how large they are.
+// Checks the calls' answers and times on large inputs, in three ways:
+// - against a list, or a loop that's written by hand, on a million elements
+// - against the same call on smaller elements, since moving one shouldn't depend on its size
+// - against a fixed limit, for rejecting many of a million numbers
 import nonempty { NonEmpty, Verdict }
 
 const element_count = 1_000_000
 
-// An operation may take this many times as long as a list's. In a development build, building a
-// sequence by concat takes about twice as long, and the others less.
+// An operation may take this many times as long as what it's compared with. In a development build,
+// building a sequence by concat takes about twice as long as a list, and the others less.
 const max_slowdown = 4
+
+const fixed_limit = 500ms
 
 // A busy machine only ever adds time, so each side is judged by its fastest round. The first rounds
 // always run, since one slow start by the list would excuse a slow sequence.
@@ -14,12 +18,8 @@ const min_rounds = 3
 const max_rounds = 30
 
 data WrongAnswer { operation: Text }
-data TooSlow { operation: Text, sequence_time: Duration, list_time: Duration }
-
-fn scattered(seed: Int) -> NonEmpty<Int> {
-  list = List.filled_by(element_count, index => (seed + index) * 7919 % 100_003)
-  NonEmpty.from_list(list) else panic("the list was just filled")
-}
+data TooSlow { operation: Text, time: Duration, baseline: Text, baseline_time: Duration }
+data OverTimeLimit { operation: Text, time: Duration }
 
 fn timed<R>(work: fn() -> R) -> (R, Duration) {
   start = Clock.monotonic()
@@ -27,28 +27,47 @@ fn timed<R>(work: fn() -> R) -> (R, Duration) {
   (answer, Clock.monotonic() - start)
 }
 
+// Runs rounds until the operation is close enough to its baseline. Each round is given its number,
+// and returns the operation's time and the baseline's.
+fn compare_times<E>(
+  operation: Str,
+  baseline: Str,
+  run_round: fn(Int) -> (Duration, Duration) fails E,
+) fails E | TooSlow {
+  var time = 1h, baseline_time = 1h
+  for round in 1..=max_rounds {
+    (round_time, round_baseline_time) = run_round(round)
+    time = min(time, round_time)
+    baseline_time = min(baseline_time, round_baseline_time)
+    if round >= min_rounds and time <= baseline_time * max_slowdown {
+      Console.print("{operation}: {time}, against {baseline_time} for {baseline}")
+      return
+    }
+  }
+
+  fail TooSlow { operation, time, baseline, baseline_time }
+}
+
+// ---- Against a list ----
+
+fn scattered(seed: Int) -> NonEmpty<Int> {
+  list = List.filled_by(element_count, index => (seed + index) * 7919 % 100_003)
+  NonEmpty.from_list(list) else panic("the list was just filled")
+}
+
 fn compare<R: Equal>(
   operation: Str,
   on_sequence: fn(NonEmpty<Int>) -> R,
   on_list: fn(List<Int>) -> R,
 ) {
-  var sequence_time = 1h, list_time = 1h
-  for round in 1..=max_rounds {
+  compare_times(operation, "a list", round => {
     // Each round has other numbers, or an optimized build would do the work once, before the loop.
     numbers = scattered(round)
-    (expected, list_round) = timed(() => on_list(numbers.items))
-    (answer, sequence_round) = timed(() => on_sequence(numbers))
+    (expected, list_time) = timed(() => on_list(numbers.items))
+    (answer, sequence_time) = timed(() => on_sequence(numbers))
     if answer != expected { fail WrongAnswer { operation } }
-
-    list_time = min(list_time, list_round)
-    sequence_time = min(sequence_time, sequence_round)
-    if round >= min_rounds and sequence_time <= list_time * max_slowdown {
-      Console.print("{operation}: {sequence_time}, against a list's {list_time}")
-      return
-    }
-  }
-
-  fail TooSlow { operation, sequence_time, list_time }
+    (sequence_time, list_time)
+  })
 }
 
 fn has_lower_key(a: Int, b: Int) -> Bool { a % 999 < b % 999 }
@@ -311,49 +330,6 @@ fn compare_relabelling() {
   )
 }
 
-const max_checking_time = 500ms
-
-data OverTimeLimit { operation: Text, time: Duration }
-
-// Rejects each odd number below a million, within a fixed time. The work gets the numbers.
-fn reject_odd_numbers<T>(operation: Str, work: fn(NonEmpty<Int>) -> Verdict<T, Int>) {
-  numbers = NonEmpty(0, List.filled_by(element_count - 1, index => index + 1))
-  odd_numbers = List.filled_by(element_count / 2, index => index * 2 + 1)
-  var time = 1h
-  for _ in 0..min_rounds {
-    (verdict, round) = timed(() => work(numbers))
-    :rejected(problems) = verdict else fail WrongAnswer { operation }
-    if problems.items != odd_numbers { fail WrongAnswer { operation } }
-    time = min(time, round)
-  }
-
-  if time > max_checking_time { fail OverTimeLimit { operation, time } }
-  Console.print("{operation}: {time} to reject the odd numbers")
-}
-
-// The running verdict comes after fields that passed, and goes through a further step.
-fn checked_as_six_fields(list: [Int]) -> Verdict<Int, Int> {
-  zero = check_even(0)
-  var running = zero
-  for number in list {
-    running = Verdict
-      .combine6(zero, zero, running, zero, check_even(number), zero, (_, _, _, _, n, _) => n)
-      .and_then(check_even)
-      .map(n => n / 2)
-  }
-
-  running
-}
-
-fn compare_verdicts() {
-  compare_checking("with half rejected", check_even)
-  compare_checking("with all passed", number => check_even(number - number % 2))
-  compare_relabelling()
-  reject_odd_numbers("check_each", numbers => numbers.check_each((n, _) => check_even(n)))
-  reject_odd_numbers("combine2", numbers => checked_one_at_a_time(numbers.items, check_even))
-  reject_odd_numbers("combine6", numbers => checked_as_six_fields(numbers.items))
-}
-
 // Trimming one element at a time would be quadratic if those that are kept were copied or moved.
 fn compare_trimming() {
   compare(
@@ -390,31 +366,9 @@ fn compare_trimming() {
   )
 }
 
-// Rejects each multiple of 3 below a million and keeps the first 20, within a fixed time.
-fn trim_a_large_rejection() {
-  operation = "check_each and trimmed_to"
-  numbers = List.filled_by(element_count, index => index)
-  expected = (Verdict.pass_unless(List<Int>(), List.filled_by(20, index => index * 3)), 333_314)
-  var time = 1h
-  for _ in 0..min_rounds {
-    (answer, round) = timed(() => {
-      verdict = Verdict.check_each(numbers, (n, _) => {
-        if n % 3 == 0 { Verdict<Int, Int>.reject(n) } else { :passed(n) }
-      })
-
-      verdict.trimmed_to(20)
-    })
-
-    if answer != expected { fail WrongAnswer { operation } }
-    time = min(time, round)
-  }
-
-  if time > max_checking_time { fail OverTimeLimit { operation, time } }
-  Console.print("{operation}: {time} to keep the first 20 multiples of 3")
-}
+// ---- Against smaller elements ----
 
 data Row { number: Int, text: Text }
-data SlowerOnLargeElements { operation: Text, large_time: Duration, small_time: Duration }
 
 // Times one call on new rows, each ten of which share a number. The time leaves out making the
 // rows, and also freeing them, as long as the call's result holds them all.
@@ -424,10 +378,10 @@ fn time_on_rows<R>(
   call: fn(take NonEmpty<Row>) -> R,
 ) -> (R, Duration) {
   list = List.filled_by(row_count, index => Row { number: index / 10, text: "x".repeat(text_size) })
-  rows = NonEmpty.from_list(list) else panic("the list was just filled")
-  start = Clock.monotonic()
-  answer = call(rows)
-  (answer, Clock.monotonic() - start)
+
+  // The closure takes the rows out of this optional, since it would copy any that it only read.
+  var rows = NonEmpty.from_list(list)
+  timed(() => call(rows.take() else panic("the list was just filled")))
 }
 
 fn compare_element_sizes<R>(
@@ -436,21 +390,12 @@ fn compare_element_sizes<R>(
   call: fn(take NonEmpty<Row>) -> R,
   is_right: fn(R) -> Bool,
 ) {
-  var small_time = 1h, large_time = 1h
-  for round in 1..=max_rounds {
-    (small_answer, small_round) = time_on_rows(row_count, 50, call)
-    (large_answer, large_round) = time_on_rows(row_count, 5_000, call)
+  compare_times("{operation} on large rows", "small rows", _ => {
+    (small_answer, small_time) = time_on_rows(row_count, 50, call)
+    (large_answer, large_time) = time_on_rows(row_count, 5_000, call)
     if not is_right(small_answer) or not is_right(large_answer) { fail WrongAnswer { operation } }
-
-    small_time = min(small_time, small_round)
-    large_time = min(large_time, large_round)
-    if round >= min_rounds and large_time <= small_time * max_slowdown {
-      Console.print("{operation}: {large_time} on large rows, against {small_time} on small ones")
-      return
-    }
-  }
-
-  fail SlowerOnLargeElements { operation, large_time, small_time }
+    (large_time, small_time)
+  })
 }
 
 fn compare_moving() {
@@ -473,6 +418,53 @@ fn compare_moving() {
   )
 }
 
+// ---- Against a fixed limit ----
+
+// The work gets the numbers below a million, in order.
+fn check_within_limit<R: Equal>(operation: Str, expected: R, work: fn(NonEmpty<Int>) -> R) {
+  numbers = NonEmpty(0, List.filled_by(element_count - 1, index => index + 1))
+  var time = 1h
+  for _ in 0..min_rounds {
+    (answer, round_time) = timed(() => work(numbers))
+    if answer != expected { fail WrongAnswer { operation } }
+    time = min(time, round_time)
+  }
+
+  if time > fixed_limit { fail OverTimeLimit { operation, time } }
+  Console.print("{operation}: {time}, against a limit of {fixed_limit}")
+}
+
+// The running verdict comes after fields that passed, and goes through a further step.
+fn checked_as_six_fields(list: [Int]) -> Verdict<Int, Int> {
+  zero = check_even(0)
+  var running = zero
+  for number in list {
+    running = Verdict
+      .combine6(zero, zero, running, zero, check_even(number), zero, (_, _, _, _, n, _) => n)
+      .and_then(check_even)
+      .map(n => n / 2)
+  }
+
+  running
+}
+
+fn reject_odd_numbers<T: Equal>(operation: Str, work: fn(NonEmpty<Int>) -> Verdict<T, Int>) {
+  odd_numbers = NonEmpty(1, List.filled_by(element_count / 2 - 1, index => index * 2 + 3))
+  check_within_limit(operation, Verdict<T, Int>.rejected(odd_numbers), work)
+}
+
+// Rejects each multiple of 3, and keeps the first 20.
+fn trim_a_large_rejection() {
+  kept = Verdict.pass_unless(List<Int>(), List.filled_by(20, index => index * 3))
+  check_within_limit("check_each and trimmed_to", (kept, 333_314), numbers => {
+    verdict = Verdict.check_each(numbers.items, (n, _) => {
+      if n % 3 == 0 { Verdict<Int, Int>.reject(n) } else { :passed(n) }
+    })
+
+    verdict.trimmed_to(20)
+  })
+}
+
 fn main() {
   compare_building()
   compare_reading()
@@ -481,8 +473,15 @@ fn main() {
   compare_transforming()
   compare_sorting_in_place()
   compare_grouping()
-  compare_verdicts()
+  compare_checking("with half rejected", check_even)
+  compare_checking("with all passed", number => check_even(number - number % 2))
+  compare_relabelling()
   compare_trimming()
-  trim_a_large_rejection()
+
   compare_moving()
+
+  reject_odd_numbers("check_each", numbers => numbers.check_each((n, _) => check_even(n)))
+  reject_odd_numbers("combine2", numbers => checked_one_at_a_time(numbers.items, check_even))
+  reject_odd_numbers("combine6", numbers => checked_as_six_fields(numbers.items))
+  trim_a_large_rejection()
 }
