@@ -1,9 +1,9 @@
 // Sequences that always hold at least one element, so that the head, the maximum and a reduction
-// always have an answer.
+// always have an answer. Groups and runs are in group.stet, and verdicts are in verdict.stet.
 
 pub module
 
-part verdict
+part group, verdict
 
 import bytes { Bytes }
 import json { Json }
@@ -26,8 +26,8 @@ NonEmpty<T: Shown> is Shown {
 }
 
 // Every format, such as JSON, writes a sequence as a plain list, and refuses to read an empty one.
-// A line that's written by hand would save the copy, but Stet's checks, proofs and stores can't see
-// inside one.
+// `stand_in` copies the list on each save. Giving each format its own code to write `items` would
+// avoid that, but Stet's checks, proofs and stores could then no longer see the elements.
 pub NonEmpty<T: Copy + Owned> is StandIn {
   is_lossless = true
   rejection = "must have at least one element"
@@ -45,6 +45,8 @@ pub NonEmpty<T: Copy + Owned> is StandIn {
     NonEmpty.from_list(items)
   }
 }
+
+// ---- Making and converting ----
 
 // Makes a sequence from its first element and any others, as in `NonEmpty(1)` or
 // `NonEmpty(1, [2, 3])`.
@@ -75,6 +77,8 @@ pub fn NonEmpty.into_list<T: Any>(take self) -> List<T> {
   take @items
 }
 
+// ---- Reading ----
+
 pub fn NonEmpty.size<T: Any>(self) -> Int {
   claim result == @items.size and result >= 1
 
@@ -97,6 +101,8 @@ pub fn NonEmpty.tail<T: Any>(self) -> [T] {
 
   @items[1..]
 }
+
+// ---- Extremes ----
 
 // Returns a copy of the smallest element. As with a list, it's a NaN if any element is one. To skip
 // NaNs, write `min_by(x => x)`.
@@ -162,6 +168,21 @@ fn NonEmpty.find_min_with<T: Any, E>(self, before: fn(T, T) -> Bool fails E) -> 
   smallest
 }
 
+// ---- Reducing ----
+
+// What it means to reduce from the left: the last element is combined with all that precedes it.
+pub spec fn combined_from_left<T: Exact, E>(items: [T], combine: fn(T, T) -> T fails E) -> T
+    fails E {
+  require items.size > 0
+
+  last = items.size - 1
+  if last == 0 {
+    items[0]
+  } else {
+    combine(combined_from_left(items[..last], combine), items[last])
+  }
+}
+
 // Combines the elements from the left, so `[a, b, c]` gives `combine(combine(a, b), c)`, and a lone
 // element is returned as it is. Only the head is copied, and `combine` owns the result so far. To
 // build a long text, append to that with `(take a, b) => { a += b; a }`, since `a + b` copies it.
@@ -190,40 +211,13 @@ pub fn NonEmpty.into_reduced<T, E>(take self, combine: fn(take T, take T) -> T f
   total
 }
 
+// ---- Transforming ----
+
 // Calls `f` on each element in order, and returns the results. It stops at the first failure.
 pub fn NonEmpty.map<T: Any, U, E>(self, f: fn(T) -> U fails E) -> NonEmpty<U> fails E {
   claim if succeeds { identical(result.items, @items.map(f)) }
 
   NonEmpty { items: @items.map(f) }
-}
-
-// Returns copies of the elements that pass a test. There may be none, so it's an ordinary list.
-pub fn NonEmpty.filter<T: Copy, E>(self, keep: fn(T) -> Bool fails E) -> List<T> fails E {
-  claim if succeeds { identical(result, @items.filter(keep)) }
-
-  @items.filter(keep)
-}
-
-// Adds an element at the end, in amortized constant time.
-pub fn NonEmpty.push<T: Any>(edit self, take item: T) {
-  claim identical(@items, old @items + [old item])
-
-  @items.push(item)
-}
-
-// Adds the elements of an ordinary list, which may be empty, at the end.
-pub fn NonEmpty.append<T: Any>(edit self, take more: List<T>) {
-  claim identical(@items, old @items + old more)
-
-  @items.append(more)
-}
-
-// Returns this sequence followed by another. Neither is copied unless the caller uses it again.
-pub fn NonEmpty.concat<T: Any>(take self, take other: NonEmpty<T>) -> NonEmpty<T> {
-  claim identical(result.items, old @items + old other.items)
-
-  @append(other.into_list())
-  self
 }
 
 // Calls `f` on each element in order, and concatenates the results. `flat_map(inner => inner)`
@@ -235,6 +229,13 @@ pub fn NonEmpty.flat_map<T: Any, U, E>(self, f: fn(T) -> NonEmpty<U> fails E) ->
   }
 
   NonEmpty { items: @items.flat_map(item => f(item).into_list()) }
+}
+
+// Returns copies of the elements that pass a test. There may be none, so it's an ordinary list.
+pub fn NonEmpty.filter<T: Copy, E>(self, keep: fn(T) -> Bool fails E) -> List<T> fails E {
+  claim if succeeds { identical(result, @items.filter(keep)) }
+
+  @items.filter(keep)
 }
 
 // Returns the elements from last to first. Like `sorted` and its variants, it works in place unless
@@ -259,6 +260,32 @@ pub fn NonEmpty.trimmed_to<T>(take self, limit: Int) -> NonEmpty<T> {
   @items.truncate(max(limit, 1))
   self
 }
+
+// ---- Growing ----
+
+// Adds an element at the end, in amortized constant time.
+pub fn NonEmpty.push<T: Any>(edit self, take item: T) {
+  claim identical(@items, old @items + [old item])
+
+  @items.push(item)
+}
+
+// Adds the elements of an ordinary list, which may be empty, at the end.
+pub fn NonEmpty.append<T: Any>(edit self, take more: List<T>) {
+  claim identical(@items, old @items + old more)
+
+  @items.append(more)
+}
+
+// Returns this sequence followed by another. Neither is copied unless the caller uses it again.
+pub fn NonEmpty.concat<T: Any>(take self, take other: NonEmpty<T>) -> NonEmpty<T> {
+  claim identical(result.items, old @items + old other.items)
+
+  @append(other.into_list())
+  self
+}
+
+// ---- Sorting ----
 
 // Returns the elements in ascending order. The sort is stable, and a NaN goes last.
 pub fn NonEmpty.sorted<T: Ordered>(take self) -> NonEmpty<T> {
@@ -328,185 +355,4 @@ pub fn NonEmpty.sort_with<T: Any, E>(edit self, before: fn(T, T) -> Bool fails E
   }
 
   @items.sort_with(before)
-}
-
-// The elements that share a key.
-pub data Group<K, T> { key: K, members: NonEmpty<T> }
-
-// Stet doesn't print an installed package's record by its parts if it holds a collection.
-Group<K: Shown, T: Shown> is Shown {
-  fn text(self) -> LogLine {
-    key: LogLine = "{@key}"  // At the start of a line, even a plain word is quoted, as in a record.
-    "Group \{ key: {key}, members: {@members} }"
-  }
-}
-
-// Every format writes a group as a pair of its key and its members, which refuse to be read empty.
-pub Group<K: Copy + Owned, T: Copy + Owned> is StandIn {
-  is_lossless = true
-
-  fn stand_in(self) -> (K, NonEmpty<T>) {
-    claim identical(result.0, @key) and identical(result.1, @members)
-
-    (@key, @members)
-  }
-
-  fn from_stand_in(take pair: (K, NonEmpty<T>)) -> Group<K, T>? {
-    claim result is some(group) and identical((group.key, group.members), old pair)
-
-    (key, members) = take pair
-    Group { key, members }
-  }
-}
-
-// Gathers copies of the elements into one group for each key. The groups are in the order in which
-// their keys first appear, and each keeps its members in their order.
-pub fn NonEmpty.group_by<T: Copy, K: Key + Copy, E>(
-  self,
-  key: fn(T) -> K fails E,
-) -> NonEmpty<Group<K, T>> fails E {
-  claim if succeeds {
-    every item in @items {
-      any group in result.items { group.key == key(item) }
-    }
-  }
-
-  claim if succeeds { result.items.all_distinct(group => group.key) }
-  claim if succeeds {
-    every group in result.items {
-      identical(group.members.items, @items.filter(item => key(item) == group.key))
-    }
-  }
-
-  // The groups are in the order in which their keys first appear.
-  claim if succeeds {
-    identical(result.items.map(group => group.key), without_repeats(@items.map(key)))
-  }
-
-  // A list's `group_by` isn't used, since its groups are only known to be non-empty if the key has
-  // no effects. Here each group, and the sequence of them, starts out with an element.
-  var groups = NonEmpty(Group { key: key(@head()), members: NonEmpty<T>.new(@head()) })
-  var positions = Map<K, Int>()
-  positions[groups.head().key] = 0
-  for index in 1..@items.size {
-    invariant positions.size == groups.items.size
-    invariant every at, group in groups.items { positions.get(group.key) == at }
-    invariant every known, at in positions {
-      0 <= at < groups.items.size and groups.items[at].key == known
-    }
-
-    invariant every item in @items[..index] { positions.has(key(item)) }
-    invariant every group in groups.items {
-      identical(group.members.items, @items[..index].filter(item => key(item) == group.key))
-    }
-
-    invariant identical(
-      groups.items.map(group => group.key),
-      without_repeats(@items[..index].map(key)),
-    )
-
-    next = @items[index]
-    next_key = key(next)
-    position = positions.get_or_insert(next_key, groups.size())
-    if edit groups.get(position) is some(group) {
-      group.members.push(next)
-    } else {
-      groups.push(Group { key: next_key, members: NonEmpty<T>.new(next) })
-    }
-  }
-
-  groups
-}
-
-// Splits the elements into runs of neighbors that have equal keys. None is copied unless the caller
-// uses the original again.
-pub fn NonEmpty.chunks_by<T, K: Equal, E>(
-  take self,
-  key: fn(T) -> K fails E,
-) -> NonEmpty<NonEmpty<T>> fails E {
-  claim if succeeds {
-    identical(result.items.map(run => run.items), (old @items).chunks_by(key))
-  }
-
-  // A key may borrow from its element, so every run is found before any is moved.
-  starts = @find_run_starts(key)
-
-  // Runs are taken from the end, so that each element is moved only once.
-  var rest = @into_list()
-  var runs = List<NonEmpty<T>>()
-  runs.reserve_exact(starts.size)
-  for at, start in reverse starts {
-    invariant identical(rest, (old @items)[..starts.get(at) else old @items.size])
-    invariant identical(
-      runs.map(run => run.items).reversed(),
-      (old @items)[rest.size..].chunks_by(key),
-    )
-
-    runs.push(NonEmpty { items: rest.split_off(start) })
-  }
-
-  runs.reverse()
-  NonEmpty { items: runs }
-}
-
-// Returns the index at which each run starts. It makes the calls that a list's `chunks_by` does.
-// That isn't used, since its runs are only known to add up to the whole if the key has no effects.
-fn NonEmpty.find_run_starts<T: Any, K: Equal, E>(self, key: fn(T) -> K fails E) -> List<Int>
-    fails E {
-  claim if succeeds { result.size > 0 and result[0] == 0 }
-  claim if succeeds {
-    every start in result { 0 <= start < @items.size }
-  }
-
-  claim if succeeds {
-    every at in 1..result.size { result[at - 1] < result[at] }
-  }
-
-  claim if succeeds {
-    every at, start in result {
-      is_run(@items.map(key), start, result.get(at + 1) else @items.size)
-    }
-  }
-
-  var starts: List<Int> = [0], start = 0
-  for index in 1..@items.size {
-    invariant starts.last() == start
-
-    if key(@items[index]) != key(@items[start]) {
-      start = index
-      starts.push(start)
-    }
-  }
-
-  starts
-}
-
-// Whether the keys that equal the one at `start` go on up to `end`, and no further.
-spec fn is_run<K: Exact + Equal>(keys: [K], start: Int, end: Int) -> Bool {
-  0 <= start < end <= keys.size
-    and (every index in start + 1..end { keys[index] == keys[start] })
-    and (end == keys.size or keys[end] != keys[start])
-}
-
-// What it means to reduce from the left: the last element is combined with all that precedes it.
-pub spec fn combined_from_left<T: Exact, E>(items: [T], combine: fn(T, T) -> T fails E) -> T
-    fails E {
-  require items.size > 0
-
-  last = items.size - 1
-  if last == 0 {
-    items[0]
-  } else {
-    combine(combined_from_left(items[..last], combine), items[last])
-  }
-}
-
-// The first appearance of each value, in order.
-pub spec fn without_repeats<T: Exact + Equal>(values: [T]) -> [T] {
-  claim every value in values { result.has(value) }
-  claim every value in result { values.has(value) }
-
-  last = values.last() else return []
-  earlier = values[..values.size - 1]
-  if earlier.has(last) { without_repeats(earlier) } else { without_repeats(earlier) + [last] }
 }

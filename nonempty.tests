@@ -1,6 +1,6 @@
 // The calls in nonempty.stet, apart from sorting and trimming. Those and the package's other
 // subjects each have a file in tests/.
-import ./tests/helpers { Card, Rank, has_lower_rank }
+import ./tests/helpers { Card, has_lower_rank }
 
 test "a sequence is made from a head and a tail" {
   numbers = NonEmpty(1, [2, 3])
@@ -126,58 +126,4 @@ test "flat_map concatenates its results in order" {
 
 test "reversed goes from last to first" {
   expect NonEmpty(1, [2, 3]).reversed().items == [3, 2, 1] and NonEmpty(1).reversed().items == [1]
-}
-
-test "groups are in the order in which their keys first appear" {
-  groups = NonEmpty("pear", ["fig", "plum", "apple", "yam"]).group_by(word => word.size)
-  expect groups.map(group => group.key).items == [4, 3, 5]
-  expect groups.map(group => group.members.items.join(" ")).items
-    == ["pear plum", "fig yam", "apple"]
-}
-
-test "each card is in the one group for its rank" (cards: NonEmpty<Card>) {
-  var ranks = List<Int>()
-  for card in cards.items { ranks.push_unique(card.rank) }
-
-  groups = cards.group_by(card => Int(card.rank))
-  expect groups.map(group => group.key).items == ranks
-  for group in groups.items {
-    expect group.members.items == cards.items.filter(card => card.rank == group.key)
-  }
-}
-
-test "group_by has the entries of a list's, in their order" (words: NonEmpty<Text>) {
-  groups = words.group_by(word => word.first_bytes(1))
-  entries = words.items.group_by(word => word.first_bytes(1)).into_list()
-  expect groups.map(group => (group.key, group.members.items)).items == entries
-}
-
-test "runs are as long as they can be, and join up to the whole" (cards: NonEmpty<Card>) {
-  runs = cards.chunks_by(card => card.rank)
-  expect runs.flat_map(run => run) == cards
-  for index, run in runs.items {
-    expect run.items.all(card => card.rank == run.head().rank)
-    if runs.get(index + 1) is some(next) { expect next.head().rank != run.head().rank }
-  }
-}
-
-test "a key that isn't equal to itself makes runs of one" {
-  nan = 0.0 / 0.0
-  expect NonEmpty(nan, [nan, 1.0, 1.0]).chunks_by(x => x).map(run => run.size()).items == [1, 1, 2]
-}
-
-test "a key that changes its mind loses nothing" (numbers: NonEmpty<u8>, keys: NonEmpty<Rank>) {
-  var calls = 0
-  groups = numbers.group_by(_ => {
-    calls += 1
-    keys.items[calls % keys.size()]
-  })
-
-  runs = numbers.chunks_by(_ => {
-    calls += 1
-    keys.items[calls % keys.size()]
-  })
-
-  expect groups.flat_map(group => group.members).sorted() == numbers.sorted()
-  expect runs.flat_map(run => run) == numbers
 }

@@ -1,4 +1,5 @@
-// Laws about sequences. A call's own claims are at the top of its body, in nonempty.stet.
+// Laws about sequences. A call's own claims are at the top of its body, in nonempty.stet or
+// group.stet.
 
 part of proved
 
@@ -142,7 +143,7 @@ pub fn a_comparison_that_fails_loses_nothing(
 }
 
 // ---- Groups ----
-// See the claims of `group_by`.
+// See the claims of `group_by`, in group.stet.
 
 // ---- Runs ----
 
