@@ -1,5 +1,4 @@
 // Making verdicts and combining them, seen as a user sees them.
-import arrays
 import nonempty { NonEmpty, Rejection, Verdict }
 import ./helpers { Checked, Voucher, vouchers }
 
@@ -228,14 +227,14 @@ test "six fields give the same problems at once as in two parts" {
   expect problems_in(verdict) == ["a", "b", "a"]
 }
 
-fn sum_of_seven(fields: [Checked<Int>; 7]) -> Checked<Int> {
-  [t, u, v, w, x, y, z] = fields
+fn sum_of_seven(fields: [Checked<Int>]) -> Checked<Int> {
+  [t, u, v, w, x, y, z] = fields else panic("there are seven fields")
   six = Verdict.combine6(t, u, v, w, x, y, (a, b, c, d, e, f) => a + b + c + d + e + f)
   Verdict.combine2(six, z, (sum, g) => sum + g)
 }
 
 test "seven fields are combined as six and then one more" {
-  var fields = arrays.map([1, 2, 3, 4, 5, 6, 7], number => Checked<Int>.passed(number))
+  var fields = [1, 2, 3, 4, 5, 6, 7].map(number => Checked<Int>.passed(number))
   expect sum_of_seven(fields) == :passed(28)
 
   fields[0] = Verdict.reject("a")
